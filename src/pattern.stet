@@ -1,0 +1,76 @@
+// Patterns, which say on which days a series meets. They know nothing of clocks or exceptions.
+import time
+import ./days { Day, Weekday, date_of, month_number }
+
+// How many days, weeks or months there are from one round of meetings to the next.
+pub type Interval = Int where it >= 1
+pub type DayOfMonth = Int where 1 <= it <= 31
+pub type WeekOfMonth = Int where 1 <= it <= 5
+pub type Weekdays = List<Weekday> where it.size > 0
+pub type RisingDays = List<Day> where every i in 1..it.size { it[i - 1] < it[i] }
+
+// Picks a day in a month. A month that has no such day has no meeting.
+pub type MonthDay = day(DayOfMonth) | last_day | nth(WeekOfMonth, Weekday) | last(Weekday)
+
+pub type Repeat =
+  | daily(Interval)
+  | weekly(Interval, Weekdays)
+  | monthly(Interval, MonthDay)
+  | individual(RisingDays)
+
+// Intervals are counted from `anchor`, which is a day that meets, the first day of a week that
+// meets, or any day of a month that meets. It's apart from `from`, so that a pattern can be cut
+// anywhere and keep its rhythm.
+pub data Pattern { repeat: Repeat, anchor: Day, from: Day, until: Day }
+
+pub fn MonthDay.picks(self, day: Day) -> Bool {
+  date = date_of(day)
+  days_left = time.days_in_month(date.year, date.month) - date.day
+  match self {
+    :day(number) => date.day == number
+    :last_day => days_left == 0
+    :nth(week, weekday) => Weekday.of(day) == weekday and (date.day + 6) / 7 == week
+    :last(weekday) => Weekday.of(day) == weekday and days_left < 7
+  }
+}
+
+// Returns the pattern whose intervals are counted from its first meeting, with weeks that begin on
+// Monday. Returns none if it would have no meetings.
+pub fn Pattern.starting(repeat: Repeat, from: Day, until: Day) -> Pattern? {
+  for day in from..=until {
+    anchor = if repeat is :weekly(_, _) { day - Int(Weekday.of(day)) } else { day }
+    pattern = Pattern { repeat, anchor, from, until }
+    if pattern.falls_on(day) { return pattern }
+  }
+
+  none
+}
+
+pub fn Pattern.falls_on(self, day: Day) -> Bool {
+  @from <= day <= @until and match @repeat {
+    :daily(interval) => (day - @anchor) % interval == 0
+    :weekly(interval, weekdays) =>
+      weekdays.has(Weekday.of(day)) and (day - @anchor).floor_div(7) % interval == 0
+    :monthly(interval, month_day) =>
+      month_day.picks(day) and (month_number(day) - month_number(@anchor)) % interval == 0
+    :individual(listed) => is_listed(listed, day)
+  }
+}
+
+fn is_listed(listed: RisingDays, day: Day) -> Bool {
+  claim result == listed.has(day)
+
+  listed.get(listed.partition_point(other => other < day)) == day
+}
+
+// Lists the days that have a meeting.
+pub fn Pattern.days(self) -> RisingDays {
+  claim every day: Day { result.has(day) == @falls_on(day) }
+
+  var found = List<Day>()
+  for day in @from..@until + 1 {
+    if @falls_on(day) { found.push(day) }
+  }
+
+  found
+}

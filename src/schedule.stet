@@ -1,0 +1,23 @@
+// A schedule puts a pattern's days on a clock. Each instant that it gives is a *slot*: the time
+// that a meeting has unless an exception says otherwise.
+import ./clock { Instant, Offset, TimeOfDay }
+import ./days { Day }
+import ./pattern { Pattern }
+
+pub data Schedule { pattern: Pattern, at: TimeOfDay, offset: Offset }
+
+// Returns the slot that a meeting on this day would have.
+pub fn Schedule.slot_on(self, day: Day) -> Instant { clock.instant(day, @at, @offset) }
+
+pub fn Schedule.has(self, slot: Instant) -> Bool {
+  day = Day.of(clock.local_day(slot, @offset)) else return false
+  clock.local_time(slot, @offset) == @at and @pattern.falls_on(day)
+}
+
+// Lists the slots in order. The first is occurrence 1.
+pub fn Schedule.slots(self) -> List<Instant> {
+  claim every slot: Instant { result.has(slot) == @has(slot) }
+  claim every i in 1..result.size { result[i - 1] < result[i] }
+
+  @pattern.days().map(day => @slot_on(day))
+}

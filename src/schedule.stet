@@ -6,6 +6,9 @@ import ./pattern { Pattern }
 
 pub data Schedule { pattern: Pattern, at: TimeOfDay, offset: Offset }
 
+// A schedule's slots in order. The first is occurrence 1.
+pub type Slots = List<Instant> where every i in 1..it.size { it[i - 1] < it[i] }
+
 // Returns the slot that a meeting on this day would have.
 pub fn Schedule.slot_on(self, day: Day) -> Instant { clock.instant(day, @at, @offset) }
 
@@ -14,10 +17,8 @@ pub fn Schedule.has(self, slot: Instant) -> Bool {
   clock.local_time(slot, @offset) == @at and @pattern.falls_on(day)
 }
 
-// Lists the slots in order. The first is occurrence 1.
-pub fn Schedule.slots(self) -> List<Instant> {
+pub fn Schedule.slots(self) -> Slots {
   claim every slot: Instant { result.has(slot) == @has(slot) }
-  claim every i in 1..result.size { result[i - 1] < result[i] }
 
   @pattern.days().map(day => @slot_on(day))
 }

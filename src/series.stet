@@ -25,6 +25,7 @@ pub type Series {
   }
 
 pub table Refusal  | message: Str {
+  no_meetings      | "that pattern has no meetings between its first and last days"
   no_such_meeting  | "the series has no such meeting"
   meeting_canceled | "that meeting is canceled, and a canceled meeting never comes back"
 }

@@ -1,0 +1,62 @@
+// The command line. The comments beside its cases and fields are the text of --help.
+import cli
+import ./clock { Offset, TimeOfDay }
+import ./days { Day }
+import ./pattern { Repeat }
+import ./series { Minutes, Title }
+import ./words
+
+// Edits a binary calendar of repeating meetings, and keeps each exception on the right day.
+pub data Arguments { calendar: cli.File, command: Command }
+
+pub type Command =
+  | add(title: Title, Add)  // add a series, and make the calendar if it's new
+  | show                    // print each series with its exceptions
+
+pub data Add {
+  from: DayArgument,       // the first day that may have a meeting
+  at: TimeArgument,        // when each meeting starts
+  offset: OffsetArgument,  // the clock's offset from UTC, such as +13:00
+  minutes: Minutes = 60,   // how long each meeting lasts
+  every: RepeatArgument?,  // such as "2 weeks on Tue,Thu". Leave it out for a single meeting
+  until: DayArgument?,     // the last day that may have a meeting
+} where (every is none) == (until is none), "--every and --until go together"
+
+pub Arguments is cli.Cli { calendar as "CALENDAR", command as "COMMAND" }
+
+Add is cli.Cli {
+  from as "--from DATE"
+  at as "--at HH:MM"
+  offset as "--offset OFFSET"
+  every as "--every PATTERN"
+  until as "--until DATE"
+}
+
+pub data DayArgument { day: Day }
+pub data TimeArgument { time: TimeOfDay }
+pub data OffsetArgument { offset: Offset }
+pub data RepeatArgument { repeat: Repeat }
+
+pub DayArgument is Shown, FromText {
+  misfit = "has to be a date such as 2027-03-01, in the years 0001 to 9998"
+  fn text(self) -> Text { "{days.date_of(@day)}" }
+  fn read(text: Str) -> DayArgument? { DayArgument { day: try words.parse_day(text) } }
+}
+
+pub TimeArgument is Shown, FromText {
+  misfit = "has to be a time such as 09:00"
+  fn text(self) -> Text { words.time_text(@time) }
+  fn read(text: Str) -> TimeArgument? { TimeArgument { time: try words.parse_time(text) } }
+}
+
+pub OffsetArgument is Shown, FromText {
+  misfit = "has to be an offset such as +13:00 or -11:00"
+  fn text(self) -> Text { words.offset_text(@offset) }
+  fn read(text: Str) -> OffsetArgument? { OffsetArgument { offset: try words.parse_offset(text) } }
+}
+
+pub RepeatArgument is Shown, FromText {
+  misfit = "has to be a pattern such as '3 days', 'week on Tue,Thu', 'month on day 15', 'month on the last day' or '2 months on the 2nd Tue'"
+  fn text(self) -> Text { words.repeat_text(@repeat).trim_prefix("every ") }
+  fn read(text: Str) -> RepeatArgument? { RepeatArgument { repeat: try words.parse_repeat(text) } }
+}

@@ -1,0 +1,45 @@
+// What the commands print.
+import ./clock { Offset }
+import ./numbering
+import ./series { Exception, Meeting, Series }
+import ./words
+
+pub fn calendar_text(calendar: [Series]) -> Text {
+  var text = ""
+  for index, series in calendar { text.add(series_text(index + 1, series)) }
+  text
+}
+
+// Describes a series, and each of its meetings that's individual or has an exception.
+pub fn series_text(id: Int, series: Series) -> Text {
+  schedule = series.schedule
+  slots = schedule.slots()
+  numbered = numbering.number_exceptions(slots, series.exceptions)
+  var text = "series {id}: {series.title}\n"
+  text.add("  {words.repeat_text(schedule.pattern.repeat)} at {words.time_text(schedule.at)}")
+  text.add(" {words.offset_text(schedule.offset)} for {series.minutes} min\n")
+  text.add("  from {words.day_text(schedule.pattern.from)}")
+  text.add(
+    " until {words.day_text(schedule.pattern.until)}, {slots.size.with_noun("occurrence")}\n"
+  )
+  for index, slot in slots {
+    exception = numbered.by_number.get(index + 1)
+    if exception is none and schedule.pattern.repeat is not :individual(_) { continue }
+    text.add("  #{index + 1} {words.day_text(clock.local_day(slot, schedule.offset))}")
+    if exception is some(found) { text.add(" {exception_text(found, schedule.offset)}") }
+    text.add("\n")
+  }
+
+  text
+}
+
+fn exception_text(exception: Exception, offset: Offset) -> Text {
+  match exception {
+    :canceled => "canceled"
+    :changed(meeting) => "changed to {meeting_text(meeting, offset)}"
+  }
+}
+
+fn meeting_text(meeting: Meeting, offset: Offset) -> Text {
+  "{words.instant_text(meeting.start, offset)}, {meeting.minutes} min, {meeting.title}"
+}

@@ -12,6 +12,7 @@ pub data Arguments { calendar: cli.File, command: Command }
 pub type Command =
   | add(title: Title, Add)  // add a series, and make the calendar if it's new
   | show                    // print each series with its exceptions
+  | list(Listing)           // print the meetings that take place, in order of time
 
 pub data Add {
   from: DayArgument,       // the first day that may have a meeting
@@ -22,7 +23,17 @@ pub data Add {
   until: DayArgument?,     // the last day that may have a meeting
 } where (every is none) == (until is none), "--every and --until go together"
 
+pub data Listing {
+  offset: OffsetArgument?,  // the clock to show. Leave it out for each series' own
+  from: DayArgument?,       // the first day to show
+  until: DayArgument?,      // the last day to show
+}
+
 pub Arguments is cli.Cli { calendar as "CALENDAR", command as "COMMAND" }
+
+Listing is cli.Cli {
+  offset as "--offset OFFSET", from as "--from DATE", until as "--until DATE"
+}
 
 Add is cli.Cli {
   from as "--from DATE"

@@ -10,6 +10,7 @@ pub fn run(edit calendar: List<Series>, command: Command) -> Text {
   match command {
     :add(title, options) => append(edit calendar, new_series(title, options))
     :show => report.calendar_text(calendar)
+    :list(options) => report.agenda_text(calendar, options)
   }
 }
 

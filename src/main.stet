@@ -38,7 +38,7 @@ fn report_error(exit_code: u8, message: Str) -> u8 {
 fn main() -> u8 {
   given = cli.read<Arguments>("splitter", reject_repeats: true) catch e { return cli.report(e) }
   path = given.calendar.path()
-  only_reads = given.command is :show
+  only_reads = given.command is :show | :list(_)
   output = (if only_reads {
     view(path, given.command)
   } else {

@@ -62,3 +62,20 @@ test "a file that's missing or isn't a calendar is left alone" with scenarios {
     expect read_file("notes") == "hello"
   })
 }
+
+test "list merges the series by time, on their own clocks or on one" with scenarios {
+  with_calls(() => {
+    _ = output_of("add Visit --from 2027-01-11 --at 14:30 --offset -11:00")
+    expect output_of("list --from 2027-01-11 --until 2027-01-12") == """
+      Tue 2027-01-12 09:00 +13:00, 60 min, Call (series 1 #2)
+      Mon 2027-01-11 14:30 -11:00, 60 min, Visit (series 2 #1)
+
+      """
+    expect output_of("list --offset -11:00 --until 2027-01-11") == """
+      Mon 2027-01-04 09:00 -11:00, 60 min, Call (series 1 #1)
+      Mon 2027-01-11 09:00 -11:00, 60 min, Call (series 1 #2)
+      Mon 2027-01-11 14:30 -11:00, 60 min, Visit (series 2 #1)
+
+      """
+  })
+}

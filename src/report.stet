@@ -1,8 +1,11 @@
 // What the commands print.
-import ./clock { Offset }
+import ./arguments { Listing }
+import ./clock { Instant, Offset }
 import ./numbering
 import ./series { Exception, Meeting, Series }
 import ./words
+
+data AgendaLine { start: Instant, text: Text }
 
 pub fn calendar_text(calendar: [Series]) -> Text {
   var text = ""
@@ -30,6 +33,27 @@ pub fn series_text(id: Int, series: Series) -> Text {
     text.add("\n")
   }
 
+  text
+}
+
+// Lists the meetings that take place. Those that start together are in order of series and number.
+pub fn agenda_text(calendar: [Series], options: Listing) -> Text {
+  var lines = List<AgendaLine>()
+  for series_index, series in calendar {
+    offset = options.offset?.offset else series.schedule.offset
+    for index, slot in series.schedule.slots() {
+      meeting = series.meeting_for(slot) else continue
+      day = clock.local_day(meeting.start, offset)
+      if options.from is some(from) and day < from.day { continue }
+      if options.until is some(until) and day > until.day { continue }
+      text = "{meeting_text(meeting, offset)} (series {series_index + 1} #{index + 1})\n"
+      lines.push(AgendaLine { start: meeting.start, text })
+    }
+  }
+
+  lines.sort_by_int(line => line.start)
+  var text = ""
+  for line in lines { text.add(line.text) }
   text
 }
 

@@ -11,8 +11,10 @@ pub data Arguments { calendar: cli.File, command: Command }
 
 pub type Command =
   | add(title: Title, Add)  // add a series, and make the calendar if it's new
-  | show                    // print each series with its exceptions
-  | list(Listing)           // print the meetings that take place, in order of time
+  | show  // print each series with its exceptions
+  | list(Listing)  // print the meetings that take place, in order of time
+  | cancel(series: Int, meeting: MeetingArgument)  // cancel a meeting, given its number or its date
+  | change(series: Int, meeting: MeetingArgument, Change)  // move, lengthen or retitle a meeting
 
 pub data Add {
   from: DayArgument,       // the first day that may have a meeting
@@ -29,11 +31,22 @@ pub data Listing {
   until: DayArgument?,      // the last day to show
 }
 
+pub data Change {
+  on: DayArgument?,   // its new day, on the series' clock
+  at: TimeArgument?,  // its new time, on the series' clock
+  minutes: Minutes?,  // its new length
+  title: Title?,      // its new title
+}
+  where on is not none or at is not none or minutes is not none or title is not none,
+    "give --on, --at, --minutes or --title"
+
 pub Arguments is cli.Cli { calendar as "CALENDAR", command as "COMMAND" }
 
 Listing is cli.Cli {
   offset as "--offset OFFSET", from as "--from DATE", until as "--until DATE"
 }
+
+Change is cli.Cli { on as "--on DATE", at as "--at HH:MM" }
 
 Add is cli.Cli {
   from as "--from DATE"
@@ -47,6 +60,9 @@ pub data DayArgument { day: Day }
 pub data TimeArgument { time: TimeOfDay }
 pub data OffsetArgument { offset: Offset }
 pub data RepeatArgument { repeat: Repeat }
+
+// A date here is the one that the pattern gives, even if the meeting has been moved.
+pub type MeetingArgument = number(Int) | day(Day)
 
 pub DayArgument is Shown, FromText {
   misfit = "has to be a date such as 2027-03-01, in the years 0001 to 9998"
@@ -70,4 +86,19 @@ pub RepeatArgument is Shown, FromText {
   misfit = "has to be a pattern such as '3 days', 'week on Tue,Thu', 'month on day 15', 'month on the last day' or '2 months on the 2nd Tue'"
   fn text(self) -> Text { words.repeat_text(@repeat).trim_prefix("every ") }
   fn read(text: Str) -> RepeatArgument? { RepeatArgument { repeat: try words.parse_repeat(text) } }
+}
+
+pub MeetingArgument is Shown, FromText {
+  misfit = "has to be an occurrence number, or a date such as 2027-03-01"
+
+  fn text(self) -> Text {
+    match self {
+      :number(number) => "{number}"
+      :day(day) => "{days.date_of(day)}"
+    }
+  }
+
+  fn read(text: Str) -> MeetingArgument? {
+    if text.to_int() is some(number) { :number(number) } else { :day(try words.parse_day(text)) }
+  }
 }

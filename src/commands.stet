@@ -1,9 +1,12 @@
 // Carries out a command on a calendar in memory. A series' number is its position, from 1.
-import ./arguments { Add, Command }
+import ./arguments { Add, Change, Command, MeetingArgument }
+import ./clock { Instant }
+import ./days { Day }
+import ./numbering
 import ./pattern { Pattern }
 import ./report
 import ./schedule { Schedule }
-import ./series { Refusal, Series, Title }
+import ./series { Meeting, Refusal, Series, Title }
 
 // Returns what to print. After a failure, the calendar mustn't be saved.
 pub fn run(edit calendar: List<Series>, command: Command) -> Text {
@@ -11,7 +14,24 @@ pub fn run(edit calendar: List<Series>, command: Command) -> Text {
     :add(title, options) => append(edit calendar, new_series(title, options))
     :show => report.calendar_text(calendar)
     :list(options) => report.agenda_text(calendar, options)
+    :cancel(id, meeting) =>
+      edit_series(edit calendar, id, (edit series) => series.cancel(slot_for(series, meeting)))
+    :change(id, meeting, options) => edit_series(edit calendar, id, (edit series) => {
+      slot = slot_for(series, meeting)
+      series.change(slot, changed_meeting(series, slot, options))
+    })
   }
+}
+
+// Edits one series, and describes it as it then is.
+fn edit_series(
+  edit calendar: List<Series>,
+  id: Int,
+  change: fn(edit Series) fails Refusal,
+) -> Text {
+  if not (1 <= id <= calendar.size) { fail Refusal.no_such_series }
+  change(edit calendar[id - 1])
+  report.series_text(id, calendar[id - 1])
 }
 
 fn append(edit calendar: List<Series>, take series: Series) -> Text {
@@ -27,4 +47,28 @@ fn new_series(title: Title, options: Add) -> Series {
     Pattern.starting(repeat, from, options.until?.day else from) else fail Refusal.no_meetings
   schedule = Schedule { pattern, at: options.at.time, offset: options.offset.offset }
   Series(title, options.minutes, schedule)
+}
+
+fn slot_for(series: Series, meeting: MeetingArgument) -> Instant {
+  match meeting {
+    :number(number) =>
+      numbering.slot_of(series.schedule.slots(), number) else fail Refusal.no_such_meeting
+    :day(day) => series.schedule.slot_on(day)
+  }
+}
+
+// Whatever the options leave out stays as it is now, including earlier changes.
+fn changed_meeting(series: Series, slot: Instant, options: Change) -> Meeting {
+  if not series.schedule.has(slot) { fail Refusal.no_such_meeting }
+  current = series.meeting_for(slot) else fail Refusal.meeting_canceled
+  offset = series.schedule.offset
+  day = options.on?.day
+    else Day.of(clock.local_day(current.start, offset))
+    else fail Refusal.out_of_range
+  at = options.at?.time else clock.local_time(current.start, offset)
+  Meeting {
+    title: options.title else current.title,
+    start: clock.instant(day, at, offset),
+    minutes: options.minutes else current.minutes,
+  }
 }

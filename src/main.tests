@@ -79,3 +79,39 @@ test "list merges the series by time, on their own clocks or on one" with scenar
       """
   })
 }
+
+test "a meeting is canceled or changed by its number or its date" with scenarios {
+  with_calls(() => {
+    _ = output_of("cancel 1 2")
+    _ = output_of("change 1 2027-01-19 --on 2027-01-27 --title Budget")
+    expect output_of("change 1 3 --at 14:00 --minutes 90") == """
+      series 1: Call
+        every week on Tue at 09:00 +13:00 for 60 min
+        from Tue 2027-01-05 until Sun 2027-02-28, 8 occurrences
+        #2 Tue 2027-01-12 canceled
+        #3 Tue 2027-01-19 changed to Wed 2027-01-27 14:00 +13:00, 90 min, Budget
+
+      """
+    expect output_of("list --until 2027-01-31") == """
+      Tue 2027-01-05 09:00 +13:00, 60 min, Call (series 1 #1)
+      Tue 2027-01-26 09:00 +13:00, 60 min, Call (series 1 #4)
+      Wed 2027-01-27 14:00 +13:00, 90 min, Budget (series 1 #3)
+
+      """
+  })
+}
+
+test "cancel and change need a meeting that's there" with scenarios {
+  with_calls(() => {
+    _ = output_of("cancel 1 2027-01-12")
+    expect_error(1, "cal change 1 2 --at 10:00", "a canceled meeting never comes back")
+    for meeting in ["0", "9", "2027-01-13"] {
+      expect_error(1, "cal cancel 1 {meeting}", "no such meeting")
+      expect_error(1, "cal change 1 {meeting} --at 10:00", "no such meeting")
+    }
+
+    for id in [0, 2] { expect_error(1, "cal cancel {id} 1", "no such series") }
+    expect_error(2, "cal change 1 1", "give --on, --at, --minutes or --title")
+    expect_error(2, "other cancel 1 1", "other: no such file or folder")
+  })
+}

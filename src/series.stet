@@ -26,8 +26,10 @@ pub type Series {
 
 pub table Refusal  | message: Str {
   no_meetings      | "that pattern has no meetings between its first and last days"
+  no_such_series   | "the calendar has no such series"
   no_such_meeting  | "the series has no such meeting"
   meeting_canceled | "that meeting is canceled, and a canceled meeting never comes back"
+  out_of_range     | "that needs a date outside the years 0001 to 9998"
 }
 
 pub fn is_title(text: Str) -> Bool {

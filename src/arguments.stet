@@ -15,6 +15,7 @@ pub type Command =
   | list(Listing)  // print the meetings that take place, in order of time
   | cancel(series: Int, meeting: MeetingArgument)  // cancel a meeting, given its number or its date
   | change(series: Int, meeting: MeetingArgument, Change)  // move, lengthen or retitle a meeting
+  | split(series: Int, meeting: MeetingArgument)  // start a new series at this number or date
 
 pub data Add {
   from: DayArgument,       // the first day that may have a meeting

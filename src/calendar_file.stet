@@ -3,13 +3,20 @@ import bytes { Bytes }
 import crc
 import ./numbering { Numbered }
 import ./schedule { Schedule }
-import ./series { Minutes, Series, Title }
+import ./series { Bounds, Minutes, Series, Title }
 
 const signature = "RASC"
 const header_size = 8
 
 data SavedCalendar { series: List<SavedSeries> }
-data SavedSeries { title: Title, minutes: Minutes, schedule: Schedule, exceptions: Numbered }
+
+data SavedSeries {
+  title: Title,
+  minutes: Minutes,
+  schedule: Schedule,
+  bounds: Bounds,
+  exceptions: Numbered,
+}
 
 SavedCalendar is Bytes { is_saved = true }
 
@@ -49,6 +56,7 @@ fn to_saved(series: Series) -> SavedSeries {
     title: series.title,
     minutes: series.minutes,
     schedule: series.schedule,
+    bounds: series.bounds,
     exceptions: numbering.number_exceptions(series.schedule.slots(), series.exceptions),
   }
 }
@@ -56,7 +64,8 @@ fn to_saved(series: Series) -> SavedSeries {
 fn from_saved(saved: SavedSeries) -> Series {
   exceptions = numbering.place_exceptions(saved.schedule.slots(), saved.exceptions)
     else fail Unreadable.stray_exception
-  Series(saved.title, saved.minutes, saved.schedule, exceptions)
+  Series.restore(saved.title, saved.minutes, saved.schedule, saved.bounds, exceptions)
+    else fail Unreadable.invalid
 }
 
 // A series that's numbered for saving reads back with each exception on its own meeting.

@@ -1,12 +1,13 @@
 import ./samples { day, in_apia, instant }
-import ./series { Meeting }
+import ./series { Exception, Meeting }
 
 // Has each kind of exception, and one that's held.
 fn sample() -> List<Series> {
   schedule = in_apia(:weekly(1, [:tue]), "2027-01-01", "2027-01-31")
   moved = Meeting { title: "Budget", start: instant("2027-01-20T14:00:00+13:00"), minutes: 90 }
-  var series =
-    Series("Call", 60, schedule, Map.of_pairs([(schedule.slot_on(day("2027-01-06")), :canceled)]))
+  held = Map.of_pairs([(schedule.slot_on(day("2027-01-06")), Exception.canceled)])
+  bounds = Bounds { opens: schedule.slot_on(day("2027-01-01")) }
+  var series = Series.restore("Call", 60, schedule, bounds, held) else panic("out of bounds")
   series.cancel(schedule.slot_on(day("2027-01-12")))
   series.change(schedule.slot_on(day("2027-01-19")), moved)
   [series, Series("Review", 30, in_apia(:monthly(1, :last(:fri)), "2027-01-01", "2027-12-31"))]
@@ -38,6 +39,12 @@ test "a number past the end of its series is refused" {
   var saved = to_saved(sample()[0])
   saved.exceptions.by_number[5] = :canceled
   expect decode(seal(bytes.encode(SavedCalendar { series: [saved] }))) fails :stray_exception
+}
+
+test "a series outside its bounds is refused" {
+  var saved = to_saved(sample()[0])
+  saved.bounds.closes = saved.schedule.slot_on(day("2027-01-31"))
+  expect decode(seal(bytes.encode(SavedCalendar { series: [saved] }))) fails :invalid
 }
 
 test "whatever is under a good checksum is refused, or else can be saved again" (

@@ -2,7 +2,6 @@
 import ./arguments { Add, Change, Command, MeetingArgument }
 import ./clock { Instant }
 import ./days { Day }
-import ./numbering
 import ./pattern { Pattern }
 import ./report
 import ./schedule { Schedule }
@@ -20,6 +19,7 @@ pub fn run(edit calendar: List<Series>, command: Command) -> Text {
       slot = slot_for(series, meeting)
       series.change(slot, changed_meeting(series, slot, options))
     })
+    :split(id, meeting) => split(edit calendar, id, meeting)
   }
 }
 
@@ -29,9 +29,21 @@ fn edit_series(
   id: Int,
   change: fn(edit Series) fails Refusal,
 ) -> Text {
+  edit series = calendar[index_of(calendar, id)]
+  change(edit series)
+  report.series_text(id, series)
+}
+
+fn split(edit calendar: List<Series>, id: Int, meeting: MeetingArgument) -> Text {
+  edit series = calendar[index_of(calendar, id)]
+  later = series.split_off(day_for(series, meeting))
+  earlier_text = report.series_text(id, series)
+  earlier_text + append(edit calendar, later)
+}
+
+fn index_of(calendar: [Series], id: Int) -> Int {
   if not (1 <= id <= calendar.size) { fail Refusal.no_such_series }
-  change(edit calendar[id - 1])
-  report.series_text(id, calendar[id - 1])
+  id - 1
 }
 
 fn append(edit calendar: List<Series>, take series: Series) -> Text {
@@ -49,12 +61,17 @@ fn new_series(title: Title, options: Add) -> Series {
   Series(title, options.minutes, schedule)
 }
 
-fn slot_for(series: Series, meeting: MeetingArgument) -> Instant {
+fn day_for(series: Series, meeting: MeetingArgument) -> Day {
   match meeting {
+    :number(number) if number < 1 => fail Refusal.no_such_meeting
     :number(number) =>
-      numbering.slot_of(series.schedule.slots(), number) else fail Refusal.no_such_meeting
-    :day(day) => series.schedule.slot_on(day)
+      series.schedule.pattern.days().get(number - 1) else fail Refusal.no_such_meeting
+    :day(day) => day
   }
+}
+
+fn slot_for(series: Series, meeting: MeetingArgument) -> Instant {
+  series.schedule.slot_on(day_for(series, meeting))
 }
 
 // Whatever the options leave out stays as it is now, including earlier changes.

@@ -17,6 +17,11 @@ fn output_of(command: Str) -> Text {
   outcome.stdout
 }
 
+// Lists the meetings without their series and numbers.
+fn meetings_in_utc() -> List<Text> {
+  output_of("list --offset +00:00").lines().map(line => copy line.cut_last('(').0)
+}
+
 // Checks that a command exits with this code and message, and leaves the calendar as it was.
 fn expect_error(exit_code: u8, command: Str, message: Str) {
   saved = scenarios.read_file_bytes("cal")
@@ -113,5 +118,35 @@ test "cancel and change need a meeting that's there" with scenarios {
     for id in [0, 2] { expect_error(1, "cal cancel {id} 1", "no such series") }
     expect_error(2, "cal change 1 1", "give --on, --at, --minutes or --title")
     expect_error(2, "other cancel 1 1", "other: no such file or folder")
+  })
+}
+
+test "split renumbers the later exceptions, and no meeting moves" with scenarios {
+  with_calls(() => {
+    _ = output_of("cancel 1 2")
+    _ = output_of("change 1 4 --on 2027-02-03")
+    _ = output_of("cancel 1 6")
+    meetings = meetings_in_utc()
+    expect output_of("split 1 {each("5", "2027-02-02")}") == """
+      series 1: Call
+        every week on Tue at 09:00 +13:00 for 60 min
+        from Tue 2027-01-05 until Mon 2027-02-01, 4 occurrences
+        #2 Tue 2027-01-12 canceled
+        #4 Tue 2027-01-26 changed to Wed 2027-02-03 09:00 +13:00, 60 min, Call
+      series 2: Call
+        every week on Tue at 09:00 +13:00 for 60 min
+        from Tue 2027-02-02 until Sun 2027-02-28, 4 occurrences
+        #2 Tue 2027-02-09 canceled
+
+      """
+    expect meetings_in_utc() == meetings
+  })
+}
+
+test "split leaves no empty series" with scenarios {
+  with_calls(() => {
+    for meeting in ["1", "0001-01-01", "2027-02-24"] {
+      expect_error(1, "cal split 1 {meeting}", "an occurrence on each side")
+    }
   })
 }

@@ -74,3 +74,20 @@ pub fn Pattern.days(self) -> RisingDays {
 
   found
 }
+
+// Returns the part of the pattern between two of its days, in the same rhythm.
+pub fn Pattern.between(self, from: Day, until: Day) -> Pattern {
+  claim result.from == from and result.until == until
+  claim if @from <= from and until <= @until {
+    every day: Day {
+      result.falls_on(day) == (from <= day <= until and @falls_on(day))
+    }
+  }
+
+  var part = Pattern { ..self, from, until }
+  if @repeat is :individual(listed) {
+    part.repeat = :individual(listed.filter(day => from <= day <= until))
+  }
+
+  part
+}

@@ -3,6 +3,7 @@
 // In memory, an exception is keyed by its meeting's slot, so no edit can slide it onto another
 // meeting. The file's occurrence numbers are worked out afresh on each save, in numbering.stet.
 import ./clock { Instant }
+import ./days { Day }
 import ./schedule { Schedule }
 
 pub type Title = Text where is_title(it), "has to be one line that isn't blank"
@@ -11,16 +12,23 @@ pub type Minutes = Int where it >= 1, "has to be 1 or more"
 pub data Meeting { title: Title, start: Instant, minutes: Minutes }
 pub type Exception = canceled | changed(Meeting)
 
+// The stretch of time that splits have left to a series. Its slots never leave it, or else one
+// part could grow over a meeting that's canceled in the other.
+pub data Bounds { opens: Instant? = none, closes: Instant? = none }
+
 pub type Series {
   pub readonly title: Title,
   pub readonly minutes: Minutes,
   pub readonly schedule: Schedule,
-  pub readonly exceptions: Map<Instant, Exception>,
+  pub readonly bounds: Bounds = Bounds {},
+  pub readonly exceptions: Map<Instant, Exception> = Map(),
 }
+  claim @bounds.covers(@schedule)
+
   // A canceled meeting never comes back.
   claim every method {
     every slot: Instant {
-      if (old self).is_canceled(slot) { @is_canceled(slot) and @meeting_for(slot) is none }
+      if (old self).rules_out(slot) { @rules_out(slot) and @meeting_for(slot) is none }
     }
   }
 
@@ -29,6 +37,7 @@ pub table Refusal  | message: Str {
   no_such_series   | "the calendar has no such series"
   no_such_meeting  | "the series has no such meeting"
   meeting_canceled | "that meeting is canceled, and a canceled meeting never comes back"
+  empty_part       | "a split has to leave an occurrence on each side"
   out_of_range     | "that needs a date outside the years 0001 to 9998"
 }
 
@@ -36,13 +45,30 @@ pub fn is_title(text: Str) -> Bool {
   not text.is_blank() and not text.char_list().any(char => char.is_unsafe_to_print())
 }
 
-pub fn Series.new(
+pub fn Bounds.has(self, slot: Instant) -> Bool {
+  if @opens is some(opens) and slot < opens { return false }
+  if @closes is some(closes) and slot >= closes { return false }
+  true
+}
+
+pub fn Bounds.covers(self, schedule: Schedule) -> Bool {
+  @has(schedule.slot_on(schedule.pattern.from)) and @has(schedule.slot_on(schedule.pattern.until))
+}
+
+pub fn Series.new(title: Title, minutes: Minutes, schedule: Schedule) -> Series {
+  Series { title, minutes, schedule }
+}
+
+// Rebuilds a series that was saved, or returns none if its parts don't agree.
+pub fn Series.restore(
   title: Title,
   minutes: Minutes,
   schedule: Schedule,
-  take exceptions: Map<Instant, Exception> = Map(),
-) -> Series {
-  Series { title, minutes, schedule, exceptions }
+  bounds: Bounds,
+  take exceptions: Map<Instant, Exception>,
+) -> Series? {
+  if not bounds.covers(schedule) { return none }
+  Series { title, minutes, schedule, bounds, exceptions }
 }
 
 // Returns the meeting that takes place for a slot, which may have been moved to another time.
@@ -74,6 +100,57 @@ pub fn Series.change(edit self, slot: Instant, meeting: Meeting) {
   if not @schedule.has(slot) { fail Refusal.no_such_meeting }
   if @is_canceled(slot) { fail Refusal.meeting_canceled }
   @exceptions[slot] = :changed(meeting)
+}
+
+// Keeps the slots before a day, and returns the rest as a new series. A meeting that has been
+// moved goes where its slot does.
+pub fn Series.split_off(edit self, day: Day) -> Series {
+  spec cut = (old @schedule).slot_on(day)
+  spec old_days = (old @schedule).pattern.days()
+  claim succeeds == (old_days.any(other => other < day) and old_days.any(other => other >= day))
+  claim if succeeds {
+    every slot: Instant {
+      if slot < cut {
+        agree_on(slot, old self, self) and result.knows_nothing_of(slot)
+      } else {
+        agree_on(slot, old self, result) and @knows_nothing_of(slot)
+      }
+    }
+  }
+
+  claim if succeeds {
+    every slot: Instant {
+      if (old self).rules_out(slot) { result.rules_out(slot) }
+    }
+  }
+
+  pattern = @schedule.pattern
+  days = pattern.days()
+  if not (days.any(other => other < day) and days.any(other => other >= day)) {
+    fail Refusal.empty_part
+  }
+
+  boundary = @schedule.slot_on(day)
+  later = Series {
+    ..self,
+    schedule: Schedule { ..@schedule, pattern: pattern.between(day, pattern.until) },
+    bounds: Bounds { ..@bounds, opens: boundary },
+    exceptions: @exceptions.filter((slot, _) => slot >= boundary),
+  }
+
+  @schedule.pattern = pattern.between(pattern.from, day - 1)
+  @bounds.closes = boundary
+  @exceptions.retain((slot, _) => slot < boundary)
+  later
+}
+
+// Whether the slot is canceled here, or has been split off.
+spec fn Series.rules_out(self, slot: Instant) -> Bool {
+  @is_canceled(slot) or not @bounds.has(slot)
+}
+
+spec fn Series.knows_nothing_of(self, slot: Instant) -> Bool {
+  not @bounds.has(slot) and @meeting_for(slot) is none and not @exceptions.has(slot)
 }
 
 // Whether two series have the same meeting, or the same lack of one, and the same exception.

@@ -1,3 +1,4 @@
+import ./pattern { Repeat }
 import ./samples { day, in_apia, instant }
 
 fn tuesdays() -> Series {
@@ -27,6 +28,14 @@ test "only a meeting of the series can have an exception" {
   var series = tuesdays()
   expect series.cancel(series.slot("2027-01-13")) fails :no_such_meeting
   expect series.change(series.slot("2027-02-02"), budget()) fails :no_such_meeting
+}
+
+test "a split in a week or a month that doesn't meet keeps the rhythm" {
+  repeat: Repeat = each(:daily(5), :weekly(2, [:mon, :sun]), :monthly(2, :nth(2, :tue)))
+  var series = Series("Call", 60, in_apia(repeat, "2027-01-01", "2027-12-31"))
+  slots = series.schedule.slots()
+  later = series.split_off(day("2027-02-01") + each(0..15))
+  expect series.schedule.slots() + later.schedule.slots() == slots
 }
 
 expect is_title("Fono ma Tutuila, Sāmoa")

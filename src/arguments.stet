@@ -16,6 +16,8 @@ pub type Command =
   | cancel(series: Int, meeting: MeetingArgument)  // cancel a meeting, given its number or its date
   | change(series: Int, meeting: MeetingArgument, Change)  // move, lengthen or retitle a meeting
   | split(series: Int, meeting: MeetingArgument)  // start a new series at this number or date
+  | repattern(series: Int, Repattern)  // change the days on which a series meets
+  | held  // print the exceptions that no longer fit, and need a decision
 
 pub data Add {
   from: DayArgument,       // the first day that may have a meeting
@@ -41,6 +43,12 @@ pub data Change {
   where on is not none or at is not none or minutes is not none or title is not none,
     "give --on, --at, --minutes or --title"
 
+pub data Repattern {
+  every: RepeatArgument,  // the new pattern
+  from: DayArgument?,     // a new first day
+  until: DayArgument?,    // a new last day
+}
+
 pub Arguments is cli.Cli { calendar as "CALENDAR", command as "COMMAND" }
 
 Listing is cli.Cli {
@@ -48,6 +56,10 @@ Listing is cli.Cli {
 }
 
 Change is cli.Cli { on as "--on DATE", at as "--at HH:MM" }
+
+Repattern is cli.Cli {
+  every as "--every PATTERN", from as "--from DATE", until as "--until DATE"
+}
 
 Add is cli.Cli {
   from as "--from DATE"

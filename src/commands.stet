@@ -1,5 +1,5 @@
 // Carries out a command on a calendar in memory. A series' number is its position, from 1.
-import ./arguments { Add, Change, Command, MeetingArgument }
+import ./arguments { Add, Change, Command, MeetingArgument, Repattern }
 import ./clock { Instant }
 import ./days { Day }
 import ./pattern { Pattern }
@@ -7,9 +7,12 @@ import ./report
 import ./schedule { Schedule }
 import ./series { Meeting, Refusal, Series, Title }
 
-// Returns what to print. After a failure, the calendar mustn't be saved.
-pub fn run(edit calendar: List<Series>, command: Command) -> Text {
-  match command {
+// What to print, and how many exceptions in the whole calendar still need a decision.
+pub data Outcome { text: Text, undecided_count: Int }
+
+// After a failure, the calendar mustn't be saved.
+pub fn run(edit calendar: List<Series>, command: Command) -> Outcome {
+  text = match command {
     :add(title, options) => append(edit calendar, new_series(title, options))
     :show => report.calendar_text(calendar)
     :list(options) => report.agenda_text(calendar, options)
@@ -20,7 +23,12 @@ pub fn run(edit calendar: List<Series>, command: Command) -> Text {
       series.change(slot, changed_meeting(series, slot, options))
     })
     :split(id, meeting) => split(edit calendar, id, meeting)
+    :repattern(id, options) =>
+      edit_series(edit calendar, id, (edit series) => repattern(edit series, options))
+    :held => report.held_text(calendar)
   }
+
+  Outcome { text, undecided_count: calendar.sum(series => series.undecided().size) }
 }
 
 // Edits one series, and describes it as it then is.
@@ -39,6 +47,14 @@ fn split(edit calendar: List<Series>, id: Int, meeting: MeetingArgument) -> Text
   later = series.split_off(day_for(series, meeting))
   earlier_text = report.series_text(id, series)
   earlier_text + append(edit calendar, later)
+}
+
+fn repattern(edit series: Series, options: Repattern) {
+  current = series.schedule.pattern
+  until = options.until?.day else current.until
+  pattern =
+    current.changed(options.every.repeat, options.from?.day, until) else fail Refusal.no_meetings
+  series.repattern(pattern)
 }
 
 fn index_of(calendar: [Series], id: Int) -> Int {

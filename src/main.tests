@@ -11,9 +11,11 @@ fn with_calls(scene: fn()) {
   })
 }
 
-fn output_of(command: Str) -> Text {
+// Runs a command that has to succeed, and to leave this many exceptions undecided.
+fn output_of(command: Str, held: Int = 0) -> Text {
   outcome = run_command("cal {command}")
-  expect outcome.stderr == "" and outcome.exit_code == 0
+  reminder = "splitter: {held.with_noun("exception")} held for a decision\n"
+  expect outcome.stderr == (if held == 0 { "" } else { reminder }) and outcome.exit_code == 0
   outcome.stdout
 }
 
@@ -148,5 +150,50 @@ test "split leaves no empty series" with scenarios {
     for meeting in ["1", "0001-01-01", "2027-02-24"] {
       expect_error(1, "cal split 1 {meeting}", "an occurrence on each side")
     }
+  })
+}
+
+test "a new pattern renumbers the exceptions that fit it, and holds the others" with scenarios {
+  with_calls(() => {
+    _ = output_of("change 1 4 --at 14:00")
+    _ = output_of("cancel 1 2")
+    _ = output_of("cancel 1 5")
+    expect output_of("repattern 1 --every '2 weeks on Tue,Thu'", held: 2) == """
+      series 1: Call
+        every 2 weeks on Tue,Thu at 09:00 +13:00 for 60 min
+        from Tue 2027-01-05 until Sun 2027-02-28, 8 occurrences
+        #5 Tue 2027-02-02 canceled
+        held: Tue 2027-01-12 canceled
+        held: Tue 2027-01-26 changed to Tue 2027-01-26 14:00 +13:00, 60 min, Call
+
+      """
+    expect output_of("held", held: 2) == """
+      series 1: Tue 2027-01-12 canceled
+      series 1: Tue 2027-01-26 changed to Tue 2027-01-26 14:00 +13:00, 60 min, Call
+
+      """
+  })
+}
+
+test "held exceptions apply again when their days come back" with scenarios {
+  with_calls(() => {
+    _ = output_of("cancel 1 6")
+    shown = output_of("change 1 7 --title Budget")
+    away = each("--every 'week on Wed'", "--every day --until 2027-01-31")
+    _ = output_of("repattern 1 {away}", held: 2)
+    expect output_of("repattern 1 --every 'week on Tue' --until 2027-02-28") == shown
+  })
+}
+
+test "one part of a split can't grow over a meeting that's canceled in the other" with scenarios {
+  with_calls(() => {
+    _ = output_of("cancel 1 4")
+    _ = output_of("cancel 1 5")
+    _ = output_of("split 1 5")
+    expect_error(1, "cal repattern 1 --every day --until 2027-02-02", "was split")
+    expect_error(1, "cal repattern 2 --every day --from 2027-02-01", "was split")
+    expect_error(1, "cal repattern 2 --every 'month on day 1'", "no meetings")
+    expect output_of("repattern 1 --every day --from 2026-12-31").contains("33 occurrences")
+    expect output_of("repattern 2 --every day --until 2027-03-01").contains("28 occurrences")
   })
 }

@@ -46,6 +46,25 @@ pub fn Pattern.starting(repeat: Repeat, from: Day, until: Day) -> Pattern? {
   none
 }
 
+// Returns the pattern that replaces this one, or none if it would have no meetings. With the same
+// interval and no new first day, it keeps to the same days, weeks or months in turn.
+pub fn Pattern.changed(self, repeat: Repeat, from: Day?, until: Day) -> Pattern? {
+  if from is none and have_same_interval(repeat, @repeat) {
+    pattern = Pattern { ..self, repeat, until }
+    return if pattern.days().is_empty() { none } else { pattern }
+  }
+
+  Pattern.starting(repeat, from else @from, until)
+}
+
+fn have_same_interval(a: Repeat, b: Repeat) -> Bool {
+  match (a, b) {
+    (:daily(m), :daily(n)) | (:weekly(m, _), :weekly(n, _)) | (:monthly(m, _), :monthly(n, _)) =>
+      m == n
+    else => false
+  }
+}
+
 pub fn Pattern.falls_on(self, day: Day) -> Bool {
   @from <= day <= @until and match @repeat {
     :daily(interval) => (day - @anchor) % interval == 0

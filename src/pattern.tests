@@ -1,7 +1,11 @@
 import ./samples { day }
 
 fn dates(repeat: Repeat, from: Str, until: Str) -> Text {
-  pattern = Pattern.starting(repeat, day(from), day(until)) else return "none"
+  dates_of(Pattern.starting(repeat, day(from), day(until)))
+}
+
+fn dates_of(found: Pattern?) -> Text {
+  pattern = found else return "none"
   pattern.days().map(each_day => "{date_of(each_day)}").join(" ")
 }
 
@@ -43,6 +47,15 @@ test "there's no pattern without a meeting" {
 test "patterns reach the first and last days that are allowed" {
   expect dates(:weekly(1, [:sun]), "0001-01-01", "0001-01-08") == "0001-01-07"
   expect dates(:monthly(1, :last_day), "9998-12-01", "9998-12-31") == "9998-12-31"
+}
+
+test "a new pattern with the same interval keeps to the same weeks, unless it's started afresh" {
+  (from, until) = (day("2027-01-11"), day("2027-01-31"))
+  whole = Pattern.starting(:weekly(2, [:tue]), day("2027-01-01"), until) else panic("empty")
+  part = whole.between(from, until)
+  expect dates_of(part.changed(:weekly(2, [:wed]), none, until)) == "2027-01-20"
+  expect dates_of(part.changed(:weekly(2, [:wed]), from, until)) == "2027-01-13 2027-01-27"
+  expect dates_of(part.changed(:weekly(2, [:wed]), none, day("2027-01-19"))) == "none"
 }
 
 test "weekdays agree with the standard library's" (any_day: Day) {

@@ -33,6 +33,18 @@ pub fn series_text(id: Int, series: Series) -> Text {
     text.add("\n")
   }
 
+  for slot in series.undecided() { text.add("  held: {held_exception_text(series, slot)}\n") }
+  text
+}
+
+pub fn held_text(calendar: [Series]) -> Text {
+  var text = ""
+  for index, series in calendar {
+    for slot in series.undecided() {
+      text.add("series {index + 1}: {held_exception_text(series, slot)}\n")
+    }
+  }
+
   text
 }
 
@@ -55,6 +67,12 @@ pub fn agenda_text(calendar: [Series], options: Listing) -> Text {
   var text = ""
   for line in lines { text.add(line.text) }
   text
+}
+
+fn held_exception_text(series: Series, slot: Instant) -> Text {
+  offset = series.schedule.offset
+  exception = series.exceptions.get(slot) else panic("an undecided slot has an exception")
+  "{words.day_text(clock.local_day(slot, offset))} {exception_text(exception, offset)}"
 }
 
 fn exception_text(exception: Exception, offset: Offset) -> Text {

@@ -4,6 +4,7 @@
 // meeting. The file's occurrence numbers are worked out afresh on each save, in numbering.stet.
 import ./clock { Instant }
 import ./days { Day }
+import ./pattern { Pattern }
 import ./schedule { Schedule }
 
 pub type Title = Text where is_title(it), "has to be one line that isn't blank"
@@ -38,6 +39,7 @@ pub table Refusal  | message: Str {
   no_such_meeting  | "the series has no such meeting"
   meeting_canceled | "that meeting is canceled, and a canceled meeting never comes back"
   empty_part       | "a split has to leave an occurrence on each side"
+  crosses_split    | "a pattern can't reach past the day on which its series was split"
   out_of_range     | "that needs a date outside the years 0001 to 9998"
 }
 
@@ -142,6 +144,29 @@ pub fn Series.split_off(edit self, day: Day) -> Series {
   @bounds.closes = boundary
   @exceptions.retain((slot, _) => slot < boundary)
   later
+}
+
+// Replaces the pattern. Each exception stays on its day, and is held while that day has no meeting.
+pub fn Series.repattern(edit self, pattern: Pattern) {
+  claim succeeds == (old @bounds).covers(Schedule { ..old @schedule, pattern })
+  claim if succeeds { @schedule == Schedule { ..old @schedule, pattern } }
+  claim @exceptions == old @exceptions
+
+  schedule = Schedule { ..@schedule, pattern }
+  if not @bounds.covers(schedule) { fail Refusal.crosses_split }
+  @schedule = schedule
+}
+
+// Whether the slot has an exception that doesn't fit the pattern, and that nobody has decided
+// about.
+pub fn Series.is_undecided(self, slot: Instant) -> Bool {
+  @exceptions.has(slot) and not @schedule.has(slot)
+}
+
+pub fn Series.undecided(self) -> List<Instant> {
+  claim every slot: Instant { result.has(slot) == @is_undecided(slot) }
+
+  @exceptions.keys().filter(slot => @is_undecided(slot)).sorted()
 }
 
 // Whether the slot is canceled here, or has been split off.

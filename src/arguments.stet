@@ -18,6 +18,9 @@ pub type Command =
   | split(series: Int, meeting: MeetingArgument)  // start a new series at this number or date
   | repattern(series: Int, Repattern)  // change the days on which a series meets
   | held  // print the exceptions that no longer fit, and need a decision
+  // accept a held exception, so a change becomes its own series
+  | keep(series: Int, date: DayArgument)
+  | drop(series: Int, date: DayArgument)  // forget a held change
 
 pub data Add {
   from: DayArgument,       // the first day that may have a meeting

@@ -26,6 +26,12 @@ pub fn run(edit calendar: List<Series>, command: Command) -> Outcome {
     :repattern(id, options) =>
       edit_series(edit calendar, id, (edit series) => repattern(edit series, options))
     :held => report.held_text(calendar)
+    :keep(id, date) => keep(edit calendar, id, date.day)
+    :drop(id, date) => edit_series(
+      edit calendar,
+      id,
+      (edit series) => series.drop(series.schedule.slot_on(date.day)),
+    )
   }
 
   Outcome { text, undecided_count: calendar.sum(series => series.undecided().size) }
@@ -55,6 +61,14 @@ fn repattern(edit series: Series, options: Repattern) {
   pattern =
     current.changed(options.every.repeat, options.from?.day, until) else fail Refusal.no_meetings
   series.repattern(pattern)
+}
+
+fn keep(edit calendar: List<Series>, id: Int, day: Day) -> Text {
+  edit series = calendar[index_of(calendar, id)]
+  kept = series.keep(series.schedule.slot_on(day))
+  var text = report.series_text(id, series)
+  if kept is some(single) { text.add(append(edit calendar, single)) }
+  text
 }
 
 fn index_of(calendar: [Series], id: Int) -> Int {

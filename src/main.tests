@@ -197,3 +197,26 @@ test "one part of a split can't grow over a meeting that's canceled in the other
     expect output_of("repattern 2 --every day --until 2027-03-01").contains("28 occurrences")
   })
 }
+
+test "keep and drop end the reports, and nothing comes back or is doubled" with scenarios {
+  with_calls(() => {
+    _ = output_of("cancel 1 1")
+    _ = output_of("change 1 2 --on 2027-01-15 --title Budget")
+    _ = output_of("change 1 3 --at 14:00")
+    _ = output_of("repattern 1 --every 'week on Wed'", held: 3)
+    expect_error(1, "cal drop 1 2027-01-05", "a canceled meeting never comes back")
+    _ = output_of("keep 1 2027-01-05", held: 2)
+    expect output_of("keep 1 2027-01-12", held: 1).contains("series 2: Budget")
+    _ = output_of("drop 1 2027-01-19")
+    expect_error(1, "cal keep 1 2027-01-12", "waiting for a decision")
+    expect_error(1, "cal drop 1 2027-01-20", "waiting for a decision")
+
+    _ = output_of("repattern 1 --every 'week on Tue'")
+    expect output_of("list --until 2027-01-19") == """
+      Fri 2027-01-15 09:00 +13:00, 60 min, Budget (series 2 #1)
+      Tue 2027-01-19 09:00 +13:00, 60 min, Call (series 1 #3)
+
+      """
+    _ = output_of("repattern 1 --every 'week on Thu'", held: 2)
+  })
+}

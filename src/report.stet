@@ -77,7 +77,7 @@ fn held_exception_text(series: Series, slot: Instant) -> Text {
 
 fn exception_text(exception: Exception, offset: Offset) -> Text {
   match exception {
-    :canceled => "canceled"
+    :canceled | :settled => "canceled"
     :changed(meeting) => "changed to {meeting_text(meeting, offset)}"
   }
 }

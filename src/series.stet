@@ -2,7 +2,7 @@
 //
 // In memory, an exception is keyed by its meeting's slot, so no edit can slide it onto another
 // meeting. The file's occurrence numbers are worked out afresh on each save, in numbering.stet.
-import ./clock { Instant }
+import ./clock { Instant, Offset }
 import ./days { Day }
 import ./pattern { Pattern }
 import ./schedule { Schedule }
@@ -11,7 +11,10 @@ pub type Title = Text where is_title(it), "has to be one line that isn't blank"
 pub type Minutes = Int where it >= 1, "has to be 1 or more"
 
 pub data Meeting { title: Title, start: Instant, minutes: Minutes }
-pub type Exception = canceled | changed(Meeting)
+
+// `settled` is a held cancellation that someone has decided about. It's no longer reported, but it
+// stays in case its day comes back.
+pub type Exception = canceled | settled | changed(Meeting)
 
 // The stretch of time that splits have left to a series. Its slots never leave it, or else one
 // part could grow over a meeting that's canceled in the other.
@@ -40,6 +43,7 @@ pub table Refusal  | message: Str {
   meeting_canceled | "that meeting is canceled, and a canceled meeting never comes back"
   empty_part       | "a split has to leave an occurrence on each side"
   crosses_split    | "a pattern can't reach past the day on which its series was split"
+  not_held         | "no exception for that day is waiting for a decision"
   out_of_range     | "that needs a date outside the years 0001 to 9998"
 }
 
@@ -78,12 +82,14 @@ pub fn Series.meeting_for(self, slot: Instant) -> Meeting? {
   if not @schedule.has(slot) { return none }
   match @exceptions.get(slot) {
     none => Meeting { title: @title, start: slot, minutes: @minutes }
-    some(:canceled) => none
+    some(:canceled | :settled) => none
     some(:changed(meeting)) => meeting
   }
 }
 
-pub fn Series.is_canceled(self, slot: Instant) -> Bool { @exceptions.get(slot) is some(:canceled) }
+pub fn Series.is_canceled(self, slot: Instant) -> Bool {
+  @exceptions.get(slot) is some(:canceled | :settled)
+}
 
 pub fn Series.cancel(edit self, slot: Instant) {
   claim succeeds == (old self).schedule.has(slot)
@@ -143,6 +149,24 @@ pub fn Series.split_off(edit self, day: Day) -> Series {
   @schedule.pattern = pattern.between(pattern.from, day - 1)
   @bounds.closes = boundary
   @exceptions.retain((slot, _) => slot < boundary)
+
+  // The slots are shared out, and so are the exceptions. These steps keep the proof quick.
+  prove every slot: Instant {
+    @schedule.has(slot) == (slot < cut and (old @schedule).has(slot))
+  }
+
+  prove every slot: Instant {
+    later.schedule.has(slot) == (slot >= cut and (old @schedule).has(slot))
+  }
+
+  prove every slot: Instant {
+    @exceptions.get(slot) == if slot < cut { (old @exceptions).get(slot) } else { none }
+  }
+
+  prove every slot: Instant {
+    later.exceptions.get(slot) == if slot < cut { none } else { (old @exceptions).get(slot) }
+  }
+
   later
 }
 
@@ -150,23 +174,74 @@ pub fn Series.split_off(edit self, day: Day) -> Series {
 pub fn Series.repattern(edit self, pattern: Pattern) {
   claim succeeds == (old @bounds).covers(Schedule { ..old @schedule, pattern })
   claim if succeeds { @schedule == Schedule { ..old @schedule, pattern } }
-  claim @exceptions == old @exceptions
+  claim every slot: Instant {
+    @exceptions.get(slot) == (old @exceptions).get(slot)
+      or ((old self).is_settled(slot)
+        and @schedule.has(slot)
+        and @exceptions.get(slot) == :canceled)
+  }
 
   schedule = Schedule { ..@schedule, pattern }
   if not @bounds.covers(schedule) { fail Refusal.crosses_split }
   @schedule = schedule
+
+  // A cancellation that fits again is reported afresh if it stops fitting.
+  for slot in @exceptions.keys() {
+    if @is_settled(slot) and schedule.has(slot) { @exceptions[slot] = :canceled }
+  }
 }
+
+fn Series.is_settled(self, slot: Instant) -> Bool { @exceptions.get(slot) is some(:settled) }
 
 // Whether the slot has an exception that doesn't fit the pattern, and that nobody has decided
 // about.
 pub fn Series.is_undecided(self, slot: Instant) -> Bool {
-  @exceptions.has(slot) and not @schedule.has(slot)
+  @exceptions.has(slot) and not @schedule.has(slot) and not @is_settled(slot)
 }
 
 pub fn Series.undecided(self) -> List<Instant> {
   claim every slot: Instant { result.has(slot) == @is_undecided(slot) }
 
   @exceptions.keys().filter(slot => @is_undecided(slot)).sorted()
+}
+
+// Accepts a held exception. A changed meeting is returned as a series of its own, and its slot
+// here is closed, so that it doesn't take place twice if that day comes back.
+pub fn Series.keep(edit self, slot: Instant) -> Series? {
+  claim if succeeds { (old self).is_undecided(slot) and @is_settled(slot) }
+  claim if succeeds and (old @exceptions).get(slot) is some(:changed(meeting)) {
+    result is some(single) and single.meeting_for(meeting.start) == meeting
+  }
+
+  claim differs_only_at(slot, old self, self)
+
+  if not @is_undecided(slot) { fail Refusal.not_held }
+  single: Series? = if @exceptions.get(slot) is some(:changed(meeting)) {
+    single_meeting(meeting, @schedule.offset)
+  } else {
+    none
+  }
+
+  @exceptions[slot] = :settled
+  single
+}
+
+fn single_meeting(meeting: Meeting, offset: Offset) -> Series {
+  day = Day.of(clock.local_day(meeting.start, offset)) else fail Refusal.out_of_range
+  pattern = Pattern { repeat: :individual([day]), anchor: day, from: day, until: day }
+  at = clock.local_time(meeting.start, offset)
+  Series(meeting.title, meeting.minutes, Schedule { pattern, at, offset })
+}
+
+// Forgets a held change.
+pub fn Series.drop(edit self, slot: Instant) {
+  claim succeeds == ((old self).is_undecided(slot) and not (old self).is_canceled(slot))
+  claim if succeeds { not @exceptions.has(slot) }
+  claim differs_only_at(slot, old self, self)
+
+  if not @is_undecided(slot) { fail Refusal.not_held }
+  if @is_canceled(slot) { fail Refusal.meeting_canceled }
+  _ = @exceptions.swap_remove(slot)
 }
 
 // Whether the slot is canceled here, or has been split off.

@@ -16,6 +16,8 @@ pub type Command =
   | cancel(series: Int, meeting: MeetingArgument)  // cancel a meeting, given its number or its date
   | change(series: Int, meeting: MeetingArgument, Change)  // move, lengthen or retitle a meeting
   | split(series: Int, meeting: MeetingArgument)  // start a new series at this number or date
+  // put a series on another clock, at the same instants
+  | restate(series: Int, offset: OffsetArgument)
   | repattern(series: Int, Repattern)  // change the days on which a series meets
   | held  // print the exceptions that no longer fit, and need a decision
   // accept a held exception, so a change becomes its own series

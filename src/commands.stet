@@ -23,6 +23,8 @@ pub fn run(edit calendar: List<Series>, command: Command) -> Outcome {
       series.change(slot, changed_meeting(series, slot, options))
     })
     :split(id, meeting) => split(edit calendar, id, meeting)
+    :restate(id, argument) =>
+      edit_series(edit calendar, id, (edit series) => series.restate(argument.offset))
     :repattern(id, options) =>
       edit_series(edit calendar, id, (edit series) => repattern(edit series, options))
     :held => report.held_text(calendar)

@@ -20,7 +20,9 @@ pub table Weekday | label: Str {
 // Day 0 was a Thursday.
 pub fn Weekday.of(day: Int) -> Weekday { Weekday.all[(day + 3).floor_mod(7)] }
 
-pub fn Weekday.plus(self, day_count: Int) -> Weekday { Weekday.all[(Int(self) + day_count).floor_mod(7)] }
+pub fn Weekday.plus(self, day_count: Int) -> Weekday {
+  Weekday.all[(Int(self) + day_count).floor_mod(7)]
+}
 
 // Counts months from January of the year 0.
 pub fn month_number(day: Day) -> Int {

@@ -220,3 +220,55 @@ test "keep and drop end the reports, and nothing comes back or is doubled" with 
     _ = output_of("repattern 1 --every 'week on Thu'", held: 2)
   })
 }
+
+test "restate moves the dates and the exceptions, and no meeting" with scenarios {
+  with_calls(() => {
+    _ = output_of("cancel 1 2")
+    _ = output_of("change 1 3 --at 14:00")
+    _ = output_of("repattern 1 --every '2 weeks on Mon,Tue'", held: 1)
+    meetings = output_of("list --offset +00:00", held: 1)
+    expect output_of("restate 1 -11:00", held: 1) == """
+      series 1: Call
+        every 2 weeks on Mon,Sun at 09:00 -11:00 for 60 min, in weeks that begin on Sun
+        from Mon 2027-01-04 until Sat 2027-02-27, 7 occurrences
+        #3 Mon 2027-01-18 changed to Mon 2027-01-18 14:00 -11:00, 60 min, Call
+        held: Mon 2027-01-11 canceled
+
+      """
+    expect output_of("list --offset +00:00", held: 1) == meetings
+    expect output_of("repattern 1 --every 'week on Mon'").contains("#2 Mon 2027-01-11 canceled")
+  })
+}
+
+test "restate writes individual meetings where no monthly pattern fits" with scenarios {
+  with_calls(() => {
+    second_tuesdays = "--every 'month on the 2nd Tue' --until 2027-07-31"
+    _ = output_of("add Review --from 2027-04-01 {in_apia} {second_tuesdays}")
+    shown = output_of("cancel 2 3")
+    meetings = meetings_in_utc()
+    expect output_of("restate 2 -11:00") == """
+      series 2: Review
+        4 individual meetings at 09:00 -11:00 for 60 min
+        from Wed 2027-03-31 until Fri 2027-07-30, 4 occurrences
+        #1 Mon 2027-04-12
+        #2 Mon 2027-05-10
+        #3 Mon 2027-06-07 canceled
+        #4 Mon 2027-07-12
+
+      """
+    expect meetings_in_utc() == meetings
+    expect output_of("restate 2 +13:00") == shown
+  })
+}
+
+test "an edit that needs a date outside the allowed years is refused" with scenarios {
+  with_calls(() => {
+    _ = output_of("change 1 1 --on 0001-01-01")
+    _ = output_of("restate 1 -11:00")
+    expect_error(1, "cal change 1 1 --at 10:00", "outside the years")
+    _ = output_of("repattern 1 --every 'week on Fri'", held: 1)
+    expect_error(1, "cal keep 1 2027-01-04", "outside the years")
+    _ = output_of("add Last --from 9998-12-31 --at 09:00 --offset -11:00", held: 1)
+    expect_error(1, "cal restate 2 +13:00", "outside the years")
+  })
+}

@@ -110,3 +110,8 @@ pub fn Pattern.between(self, from: Day, until: Day) -> Pattern {
 
   part
 }
+
+// Whether one of its dates is within two days of either end of the years 0001 to 9998.
+pub spec fn Pattern.is_near_the_limits(self) -> Bool {
+  any day in [@anchor, @from, @until] { Day.of(day - 2) is none or Day.of(day + 2) is none }
+}

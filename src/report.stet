@@ -1,7 +1,9 @@
 // What the commands print.
 import ./arguments { Listing }
 import ./clock { Instant, Offset }
+import ./days { Weekday }
 import ./numbering
+import ./pattern { Pattern }
 import ./series { Exception, Meeting, Series }
 import ./words
 
@@ -20,7 +22,8 @@ pub fn series_text(id: Int, series: Series) -> Text {
   numbered = numbering.number_exceptions(slots, series.exceptions)
   var text = "series {id}: {series.title}\n"
   text.add("  {words.repeat_text(schedule.pattern.repeat)} at {words.time_text(schedule.at)}")
-  text.add(" {words.offset_text(schedule.offset)} for {series.minutes} min\n")
+  text.add(" {words.offset_text(schedule.offset)} for {series.minutes} min")
+  text.add("{week_start_note(schedule.pattern)}\n")
   text.add("  from {words.day_text(schedule.pattern.from)}")
   text.add(
     " until {words.day_text(schedule.pattern.until)}, {slots.size.with_noun("occurrence")}\n"
@@ -67,6 +70,14 @@ pub fn agenda_text(calendar: [Series], options: Listing) -> Text {
   var text = ""
   for line in lines { text.add(line.text) }
   text
+}
+
+// The day that begins a week only matters if some weeks are skipped.
+fn week_start_note(pattern: Pattern) -> Text {
+  :weekly(interval, weekdays) = pattern.repeat else return ""
+  start = Weekday.of(pattern.anchor)
+  if interval == 1 or weekdays.size == 1 or start == :mon { return "" }
+  ", in weeks that begin on {start.label}"
 }
 
 fn held_exception_text(series: Series, slot: Instant) -> Text {

@@ -3,6 +3,7 @@
 import ./clock { Instant, Offset, TimeOfDay }
 import ./days { Day }
 import ./pattern { Pattern }
+import ./shifting
 
 pub data Schedule { pattern: Pattern, at: TimeOfDay, offset: Offset }
 
@@ -21,4 +22,22 @@ pub fn Schedule.slots(self) -> Slots {
   claim every slot: Instant { result.has(slot) == @has(slot) }
 
   @pattern.days().map(day => @slot_on(day))
+}
+
+// Describes the same slots on another clock. Returns none if a date would leave the range of a Day.
+pub fn Schedule.restated(self, offset: Offset) -> Schedule? {
+  claim if result is some(other) {
+    other.offset == offset and every slot: Instant { other.has(slot) == @has(slot) }
+  }
+
+  claim if result is some(other) {
+    other.slot_on(other.pattern.from) == @slot_on(@pattern.from)
+      and other.slot_on(other.pattern.until) == @slot_on(@pattern.until)
+  }
+
+  claim result is not none or @pattern.is_near_the_limits()
+
+  minutes = @at + offset - @offset
+  pattern = try shifting.shifted(@pattern, minutes.floor_div(clock.minutes_per_day))
+  Schedule { pattern, at: minutes.floor_mod(clock.minutes_per_day), offset }
 }

@@ -170,6 +170,17 @@ pub fn Series.split_off(edit self, day: Day) -> Series {
   later
 }
 
+// Puts the series on a clock with another offset. Every meeting keeps its instant.
+pub fn Series.restate(edit self, offset: Offset) {
+  claim succeeds or (old @schedule).pattern.is_near_the_limits()
+  claim if succeeds { @schedule.offset == offset }
+  claim every slot: Instant {
+    agree_on(slot, old self, self) and @schedule.has(slot) == (old @schedule).has(slot)
+  }
+
+  @schedule = @schedule.restated(offset) else fail Refusal.out_of_range
+}
+
 // Replaces the pattern. Each exception stays on its day, and is held while that day has no meeting.
 pub fn Series.repattern(edit self, pattern: Pattern) {
   claim succeeds == (old @bounds).covers(Schedule { ..old @schedule, pattern })

@@ -1,5 +1,7 @@
 // These tests run the real main on a simulated machine.
+import time
 import server/scenarios { CommandResult, read_file, run_command }
+import ./model { Plain, Rule, Zone }
 
 const in_apia = "--at 09:00 --offset +13:00"
 
@@ -270,5 +272,108 @@ test "an edit that needs a date outside the allowed years is refused" with scena
     expect_error(1, "cal keep 1 2027-01-04", "outside the years")
     _ = output_of("add Last --from 9998-12-31 --at 09:00 --offset -11:00", held: 1)
     expect_error(1, "cal restate 2 +13:00", "outside the years")
+  })
+}
+
+// A step's numbers are taken modulo the count of whatever they choose from.
+type Action = cancel | move(days: i8) | split | restate(Zone) | repattern(Rule) | keep | drop
+data Step { series: u8, choice: u8, action: Action }
+type Steps = List<Step> where it.size <= 16
+
+// Takes a step in the model, and returns the command for it and whether that should succeed.
+fn take_step(edit calendar: List<Plain>, step: Step) -> (Text, Bool) {
+  id = Int(step.series) % calendar.size + 1
+  edit series = calendar[id - 1]
+  number = Int(step.choice) % series.instants.size + 1
+  instant = series.instants[number - 1]
+  match step.action {
+    :cancel => {
+      series.notes[instant] = :canceled
+      ("cancel {id} {number}", true)
+    }
+    :move(day_count) => {
+      start = instant + Int(day_count) * 1440
+      is_allowed = series.notes.get(instant) != :canceled
+      if is_allowed { series.notes[instant] = :moved(start) }
+      ("change {id} {number} --on {model.date_at(start, series.zone)}", is_allowed)
+    }
+    :split => {
+      if number > 1 {
+        later = series.split(instant)
+        calendar.push(later)
+      }
+
+      ("split {id} {number}", number > 1)
+    }
+    :restate(zone) => {
+      series.zone = zone
+      ("restate {id} {zone.text}", true)
+    }
+    :repattern(rule) => {
+      from = model.date_at(series.first, series.zone)
+      ("repattern {id} --every '{rule.phrase}' --from {from}", series.follow(rule))
+    }
+    :keep | :drop => decide(edit calendar, id, step)
+  }
+}
+
+fn decide(edit calendar: List<Plain>, id: Int, step: Step) -> (Text, Bool) {
+  edit series = calendar[id - 1]
+  verb = if step.action is :keep { "keep" } else { "drop" }
+  held = series.held()
+  if held.is_empty() {
+    return ("{verb} {id} {model.date_at(series.first, series.zone)}", false)
+  }
+
+  instant = held[Int(step.choice) % held.size]
+  command = "{verb} {id} {model.date_at(instant, series.zone)}"
+  match (step.action, series.notes.get(instant)) {
+    (:drop, some(:canceled)) => return (command, false)
+    (:drop, _) => _ = series.notes.swap_remove(instant)
+    (_, some(:moved(start))) => {
+      series.notes[instant] = :decided
+      calendar.push(Plain { zone: series.zone, first: start, last: start, instants: [start] })
+    }
+    else => series.notes[instant] = :decided
+  }
+
+  (command, true)
+}
+
+fn expect_same_as(calendar: [Plain]) {
+  held = calendar.sum(series => series.held().size)
+  listed = output_of("list --offset +00:00", held).lines().map(line => copy line["Mon ".size..])
+  expect listed == model.meetings(calendar).map(((start, id, number)) => {
+    utc = time.format(Moment.from_seconds(start * 60))
+    "{utc[..10]} {utc[11..16]} +00:00, 60 min, Call (series {id} #{number})"
+  })
+
+  reports = output_of("held", held)
+  expect reports.lines().size == held
+  for index, series in calendar {
+    for instant in series.held() {
+      date = model.date_at(instant, series.zone)
+      kind = if series.notes.get(instant) == :canceled { "canceled" } else { "changed" }
+      expect reports.lines()
+        .any(line => line.starts_with("series {index + 1}:") and line.contains("{date} {kind}"))
+    }
+  }
+}
+
+test "any run of edits agrees with a plain list of instants" (rule: Rule, steps: Steps)
+    with scenarios {
+  set_time_limit(120s)
+  first = (time.parse("2027-12-20T23:30:00+13:00") else panic("not a time")).seconds() / 60
+  var calendar: List<Plain> = [Plain { zone: :apia, first, last: first + 102 * 1440 }]
+  expect calendar[0].follow(rule)
+  scenarios.run(main, autostart: false, () => {
+    _ = output_of(
+      "add Call --from 2027-12-20 --until 2028-03-31 --at 23:30 --offset +13:00 --every '{rule.phrase}'"
+    )
+    for step in steps {
+      (command, is_allowed) = take_step(edit calendar, step)
+      expect run_command("cal {command}").exit_code == if is_allowed { 0 } else { 1 }
+      expect_same_as(calendar)
+    }
   })
 }

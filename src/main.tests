@@ -1,6 +1,8 @@
 // These tests run the real main on a simulated machine.
 import time
-import server/scenarios { CommandResult, read_file, run_command }
+import server/scenarios {
+  CommandResult, check_all_or_nothing, check_concurrent, read_file, run_command,
+}
 import ./model { Plain, Rule, Zone }
 
 const in_apia = "--at 09:00 --offset +13:00"
@@ -272,6 +274,46 @@ test "an edit that needs a date outside the allowed years is refused" with scena
     expect_error(1, "cal keep 1 2027-01-04", "outside the years")
     _ = output_of("add Last --from 9998-12-31 --at 09:00 --offset -11:00", held: 1)
     expect_error(1, "cal restate 2 +13:00", "outside the years")
+  })
+}
+
+// Each of these succeeds on the calendar that `with_held_change` makes.
+table Edit  | arguments: Str {
+  add       | "cal add Visit --from 2027-01-14 --at 14:30 --offset -11:00"
+  cancel    | "cal cancel 1 3"
+  change    | "cal change 1 3 --at 10:00"
+  split     | "cal split 1 2"
+  restate   | "cal restate 1 -11:00"
+  repattern | "cal repattern 1 --every day"
+  keep      | "cal keep 1 2027-01-12"
+  drop      | "cal drop 1 2027-01-12"
+}
+
+fn with_held_change(scene: fn()) {
+  with_calls(() => {
+    _ = output_of("change 1 2 --title Budget")
+    _ = output_of("repattern 1 --every 'week on Wed'", held: 1)
+    scene()
+  })
+}
+
+test "two commands at once act as if one ran after the other" (first: Edit, second: Edit?)
+    with scenarios {
+  with_held_change(
+    () => check_concurrent(first.arguments, second?.arguments else "cal list", reads: ["cal show"])
+  )
+}
+
+test "whatever fails, the calendar is the old one or the new one" with scenarios {
+  with_held_change(() => check_all_or_nothing(each(Edit.all).arguments, reads: ["cal show"]))
+}
+
+test "a damaged calendar is never written over" with scenarios {
+  with_held_change(() => {
+    var file = scenarios.read_file_bytes("cal") else panic("no calendar")
+    file[file.size / 2] ^= 4
+    scenarios.write_file("cal", file)
+    expect_error(2, each(Edit.all).arguments, "cal: it's damaged")
   })
 }
 

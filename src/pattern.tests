@@ -61,3 +61,17 @@ test "a new pattern with the same interval keeps to the same weeks, unless it's 
 test "weekdays agree with the standard library's" (any_day: Day) {
   expect Int(Weekday.of(any_day)) + 1 == date_of(any_day).weekday()
 }
+
+test "each way to pick a day of the month agrees with counting through it" (any_day: Day) {
+  month = date_of(any_day).year_month()
+  whole: List<Day> = month.first_day().through(month.last_day()).map(date => date.day_number())
+  expect whole.filter(other => MonthDay.last_day.picks(other)) == whole.last_items(1)
+  for weekday in Weekday.all {
+    alike = whole.filter(other => date_of(other).weekday() == Int(weekday) + 1)
+    expect whole.filter(other => MonthDay.last(weekday).picks(other)) == alike.last_items(1)
+    for week in 1..=5 {
+      expect whole.filter(other => MonthDay.nth(week, weekday).picks(other))
+        == alike[week - 1..].first_items(1)
+    }
+  }
+}

@@ -1,0 +1,30 @@
+#!/bin/sh
+# Runs the longest series that the dates allow through each command of $PROGRAM.
+set -eu
+
+# Prints a checksum of a calendar's meetings, without their series and numbers.
+meetings() {
+  "$PROGRAM" "$1" list --offset +00:00 > listed
+  cut -d '(' -f 1 listed | cksum
+}
+
+for pattern in day 'month on the 2nd Tue'; do
+  rm -f cal
+  "$PROGRAM" cal add Call --from 0001-01-03 --until 9998-12-29 --at 09:00 --offset +13:00 \
+    --every "$pattern" > out
+  "$PROGRAM" cal cancel 1 9000-01-14 > out
+  "$PROGRAM" cal change 1 9000-02-11 --at 14:00 > out
+  "$PROGRAM" cal change 1 9000-03-11 --at 15:00 > out
+  before=$(meetings cal)
+
+  "$PROGRAM" cal restate 1 -11:00 > out
+  "$PROGRAM" cal split 1 5000-01-01 > out
+  [ "$(meetings cal)" = "$before" ]
+  "$PROGRAM" cal show > out
+  grep -q 'Mon 9000-01-13 canceled' out
+
+  "$PROGRAM" cal repattern 2 --every 'week on Fri' > out 2> err
+  "$PROGRAM" cal keep 2 9000-02-10 > out 2> err
+  "$PROGRAM" cal drop 2 9000-03-10 > out 2> err
+  [ "$("$PROGRAM" cal held 2> err)" = 'series 2: Mon 9000-01-13 canceled' ]
+done

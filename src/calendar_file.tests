@@ -47,6 +47,12 @@ test "a series outside its bounds is refused" {
   expect decode(seal(bytes.encode(SavedCalendar { series: [saved] }))) fails :invalid
 }
 
+test "a numbered exception that's marked as decided is refused" {
+  var saved = to_saved(sample()[0])
+  saved.exceptions.by_number[1] = :settled
+  expect decode(seal(bytes.encode(SavedCalendar { series: [saved] }))) fails :invalid
+}
+
 test "whatever is under a good checksum is refused, or else can be saved again" (
   at: u16,
   byte: u8,

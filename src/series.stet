@@ -28,6 +28,7 @@ pub type Series {
   pub readonly exceptions: Map<Instant, Exception> = Map(),
 }
   claim @bounds.covers(@schedule)
+  claim every slot, exception in @exceptions { not (exception is :settled and @schedule.has(slot)) }
 
   // A canceled meeting never comes back.
   claim every method {
@@ -74,11 +75,19 @@ pub fn Series.restore(
   take exceptions: Map<Instant, Exception>,
 ) -> Series? {
   if not bounds.covers(schedule) { return none }
+  if exceptions.any((slot, exception) => exception is :settled and schedule.has(slot)) {
+    return none
+  }
+
   Series { title, minutes, schedule, bounds, exceptions }
 }
 
 // Returns the meeting that takes place for a slot, which may have been moved to another time.
 pub fn Series.meeting_for(self, slot: Instant) -> Meeting? {
+  claim if @schedule.has(slot) and not @exceptions.has(slot) {
+    result == Meeting { title: @title, start: slot, minutes: @minutes }
+  }
+
   if not @schedule.has(slot) { return none }
   match @exceptions.get(slot) {
     none => Meeting { title: @title, start: slot, minutes: @minutes }
@@ -192,14 +201,20 @@ pub fn Series.repattern(edit self, pattern: Pattern) {
         and @exceptions.get(slot) == :canceled)
   }
 
+  // No exception stops applying without being reported.
+  claim every slot, _ in old @exceptions {
+    if (old @schedule).has(slot) and not @schedule.has(slot) { @is_undecided(slot) }
+  }
+
   schedule = Schedule { ..@schedule, pattern }
   if not @bounds.covers(schedule) { fail Refusal.crosses_split }
-  @schedule = schedule
 
   // A cancellation that fits again is reported afresh if it stops fitting.
-  for slot in @exceptions.keys() {
-    if @is_settled(slot) and schedule.has(slot) { @exceptions[slot] = :canceled }
+  for slot, edit exception in @exceptions {
+    if exception is :settled and schedule.has(slot) { exception = :canceled }
   }
+
+  @schedule = schedule
 }
 
 fn Series.is_settled(self, slot: Instant) -> Bool { @exceptions.get(slot) is some(:settled) }
@@ -211,7 +226,10 @@ pub fn Series.is_undecided(self, slot: Instant) -> Bool {
 }
 
 pub fn Series.undecided(self) -> List<Instant> {
-  claim every slot: Instant { result.has(slot) == @is_undecided(slot) }
+  claim every slot: Instant {
+    result.has(slot)
+      == (@exceptions.get(slot) is some(:canceled | :changed(_)) and not @schedule.has(slot))
+  }
 
   @exceptions.keys().filter(slot => @is_undecided(slot)).sorted()
 }

@@ -238,6 +238,7 @@ pub fn Series.undecided(self) -> List<Instant> {
 // here is closed, so that it doesn't take place twice if that day comes back.
 pub fn Series.keep(edit self, slot: Instant) -> Series? {
   claim if succeeds { (old self).is_undecided(slot) and @is_settled(slot) }
+  claim if succeeds and (old self).is_canceled(slot) { result is none }
   claim if succeeds and (old @exceptions).get(slot) is some(:changed(meeting)) {
     result is some(single) and single.meeting_for(meeting.start) == meeting
   }

@@ -277,6 +277,34 @@ test "an edit that needs a date outside the allowed years is refused" with scena
   })
 }
 
+// The first version of the program saved this calendar, and printed these two texts from it. It has
+// every kind of pattern, weekday and exception, both parts of a split, and days before 1970. The
+// office has files like it, so never make it again. If the layout changes, add another beside it.
+const office_calendar: [u8] = embed "golden/office.cal"
+const office_shown: [u8] = embed "golden/office.show.txt"
+const office_listed: [u8] = embed "golden/office.list.txt"
+
+fn with_office_calendar(scene: fn()) {
+  scenarios.run(main, autostart: false, files: [("cal", office_calendar)], scene)
+}
+
+test "a calendar that was saved earlier has the same series and meetings" with scenarios {
+  with_office_calendar(() => {
+    expect output_of("show", held: 2) == office_shown.utf8_lossy()
+    expect output_of("list --offset +00:00", held: 2) == office_listed.utf8_lossy()
+  })
+}
+
+test "a calendar that was saved earlier remembers its split and its decisions" with scenarios {
+  with_office_calendar(() => {
+    expect_error(1, "cal repattern 1 --every day --until 2027-02-08", "was split")
+    expect_error(1, "cal repattern 2 --every day --from 2027-02-07", "was split")
+    expect output_of("repattern 1 --every day", held: 2).contains("35 occurrences")
+    expect output_of("repattern 2 --every day", held: 2).contains("34 occurrences")
+    expect output_of("repattern 4 --every day").contains("#2 Mon 2027-08-02 canceled")
+  })
+}
+
 // Each of these succeeds on the calendar that `with_held_change` makes.
 table Edit  | arguments: Str {
   add       | "cal add Visit --from 2027-01-14 --at 14:30 --offset -11:00"

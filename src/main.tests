@@ -3,7 +3,7 @@ import time
 import server/scenarios {
   CommandResult, check_all_or_nothing, check_concurrent, read_file, run_command,
 }
-import ./model { Plain, Rule, Zone }
+import ./model { Call, Plain, Rule, Zone, minutes_per_day }
 
 const in_apia = "--at 09:00 --offset +13:00"
 
@@ -346,9 +346,26 @@ test "a damaged calendar is never written over" with scenarios {
 }
 
 // A step's numbers are taken modulo the count of whatever they choose from.
-type Action = cancel | move(days: i8) | split | restate(Zone) | repattern(Rule) | keep | drop
-data Step { series: u8, choice: u8, action: Action }
+data Step { series: u8 = 0, choice: u8 = 0, by_date: Bool = false, action: Action }
 type Steps = List<Step> where it.size <= 16
+
+type Action =
+  | cancel
+  | change(Alteration)
+  | split
+  | split_on(days_from_meeting: Nudge)
+  | restate(Zone)
+  | repattern(Rule)
+  | keep
+  | drop
+
+type Nudge = Int where -40 <= it <= 40
+type Minute = Int where 0 <= it < minutes_per_day
+type Length = Int where 1 <= it <= 3000
+type Topic = budget | travel
+
+data Alteration { days: i8?, at: Minute?, minutes: Length?, title: Topic? }
+  where days is not none or at is not none or minutes is not none or title is not none
 
 // Takes a step in the model, and returns the command for it and whether that should succeed.
 fn take_step(edit calendar: List<Plain>, step: Step) -> (Text, Bool) {
@@ -356,24 +373,24 @@ fn take_step(edit calendar: List<Plain>, step: Step) -> (Text, Bool) {
   edit series = calendar[id - 1]
   number = Int(step.choice) % series.instants.size + 1
   instant = series.instants[number - 1]
+  meeting = if step.by_date { "{model.date_at(instant, series.zone)}" } else { "{number}" }
   match step.action {
     :cancel => {
       series.notes[instant] = :canceled
-      ("cancel {id} {number}", true)
+      ("cancel {id} {meeting}", true)
     }
-    :move(day_count) => {
-      start = instant + Int(day_count) * 1440
-      is_allowed = series.notes.get(instant) != :canceled
-      if is_allowed { series.notes[instant] = :moved(start) }
-      ("change {id} {number} --on {model.date_at(start, series.zone)}", is_allowed)
+    :change(alteration) => {
+      current = series.call_for(instant)
+      var call = current else Call { start: instant, minutes: 1, title: "Canceled" }
+      options = alter(edit call, alteration, series.zone)
+      if current is not none { series.notes[instant] = :changed(call) }
+      ("change {id} {meeting}{options}", current is not none)
     }
-    :split => {
-      if number > 1 {
-        later = series.split(instant)
-        calendar.push(later)
-      }
-
-      ("split {id} {number}", number > 1)
+    :split => ("split {id} {meeting}", split(edit calendar, id, instant))
+    :split_on(day_count) => {
+      cut = instant + day_count * minutes_per_day
+      date = model.date_at(cut, series.zone)
+      ("split {id} {date}", split(edit calendar, id, cut))
     }
     :restate(zone) => {
       series.zone = zone
@@ -385,6 +402,40 @@ fn take_step(edit calendar: List<Plain>, step: Step) -> (Text, Bool) {
     }
     :keep | :drop => decide(edit calendar, id, step)
   }
+}
+
+// Alters a call, and returns the options that do the same.
+fn alter(edit call: Call, alteration: Alteration, zone: Zone) -> Text {
+  var options = ""
+  if alteration.days is some(day_count) {
+    call.start += Int(day_count) * minutes_per_day
+    options.add(" --on {model.date_at(call.start, zone)}")
+  }
+
+  if alteration.at is some(at) {
+    call.start += at - model.time_at(call.start, zone)
+    options.add(" --at {model.time_text(at)}")
+  }
+
+  if alteration.minutes is some(minutes) {
+    call.minutes = minutes
+    options.add(" --minutes {minutes}")
+  }
+
+  if alteration.title is some(topic) {
+    call.title = topic.name
+    options.add(" --title {topic.name}")
+  }
+
+  options
+}
+
+fn split(edit calendar: List<Plain>, id: Int, cut: Int) -> Bool {
+  edit series = calendar[id - 1]
+  if not (series.instants[0] < cut <= series.instants[series.instants.size - 1]) { return false }
+  later = series.split(cut)
+  calendar.push(later)
+  true
 }
 
 fn decide(edit calendar: List<Plain>, id: Int, step: Step) -> (Text, Bool) {
@@ -400,9 +451,18 @@ fn decide(edit calendar: List<Plain>, id: Int, step: Step) -> (Text, Bool) {
   match (step.action, series.notes.get(instant)) {
     (:drop, some(:canceled)) => return (command, false)
     (:drop, _) => _ = series.notes.swap_remove(instant)
-    (_, some(:moved(start))) => {
+    (_, some(:changed(Call { start, minutes, title }))) => {
+      single = Plain {
+        zone: series.zone,
+        first: start,
+        last: start,
+        minutes,
+        title,
+        instants: [start],
+      }
+
       series.notes[instant] = :decided
-      calendar.push(Plain { zone: series.zone, first: start, last: start, instants: [start] })
+      calendar.push(single)
     }
     else => series.notes[instant] = :decided
   }
@@ -412,22 +472,8 @@ fn decide(edit calendar: List<Plain>, id: Int, step: Step) -> (Text, Bool) {
 
 fn expect_same_as(calendar: [Plain]) {
   held = calendar.sum(series => series.held().size)
-  listed = output_of("list --offset +00:00", held).lines().map(line => copy line["Mon ".size..])
-  expect listed == model.meetings(calendar).map(((start, id, number)) => {
-    utc = time.format(Moment.from_seconds(start * 60))
-    "{utc[..10]} {utc[11..16]} +00:00, 60 min, Call (series {id} #{number})"
-  })
-
-  reports = output_of("held", held)
-  expect reports.lines().size == held
-  for index, series in calendar {
-    for instant in series.held() {
-      date = model.date_at(instant, series.zone)
-      kind = if series.notes.get(instant) == :canceled { "canceled" } else { "changed" }
-      expect reports.lines()
-        .any(line => line.starts_with("series {index + 1}:") and line.contains("{date} {kind}"))
-    }
-  }
+  expect output_of("held", held) == model.held_listing(calendar)
+  expect output_of("list --offset +00:00", held) == model.listing(calendar, :utc)
 }
 
 test "any run of edits agrees with a plain list of instants" (rule: Rule, steps: Steps)

@@ -2,7 +2,8 @@
 // instants, gets its dates from the standard library, and calls none of the program's code.
 import time
 
-const minutes_per_day = 1440
+pub const minutes_per_day = 1440
+const weekday_names: [Str; 7] = ["Mon", "Tue", "Wed", "Thu", "Fri", "Sat", "Sun"]
 
 pub table Rule         | phrase: Str                | interval: Int {
   every_day            | "day"                      | 1
@@ -22,21 +23,44 @@ pub table Zone | text: Str | minutes: Int {
   kiritimati   | "+14:00"  | 840
   marquesas    | "-09:30"  | -570
   far_west     | "-23:59"  | -1439
+  utc          | "+00:00"  | 0
 }
 
-pub type Note = canceled | decided | moved(Int)
+pub data Call { start: Int, minutes: Int, title: Text }
+pub type Note = canceled | decided | changed(Call)
 
 // `first` and `last` are the series' time of day on its first and last days.
 pub data Plain {
   zone: Zone,
   first: Int,
   last: Int,
+  minutes: Int = 60,
+  title: Text = "Call",
   instants: List<Int> = [],
   notes: Map<Int, Note> = Map(),
 }
 
 pub fn date_at(instant: Int, zone: Zone) -> time.Date {
   time.date(Moment.from_seconds((instant + zone.minutes) * 60))
+}
+
+// Returns the minutes since midnight.
+pub fn time_at(instant: Int, zone: Zone) -> Int {
+  (instant + zone.minutes).floor_mod(minutes_per_day)
+}
+
+pub fn time_text(minutes: Int) -> Text {
+  copy time.format(Moment.from_seconds(minutes * 60))["1970-01-01T".size..][.."00:00".size]
+}
+
+pub fn day_text(instant: Int, zone: Zone) -> Text {
+  date = date_at(instant, zone)
+  "{weekday_names[date.weekday() - 1]} {date}"
+}
+
+pub fn Call.text(self, zone: Zone) -> Text {
+  at = time_text(time_at(@start, zone))
+  "{day_text(@start, zone)} {at} {zone.text}, {@minutes} min, {@title}"
 }
 
 fn month_after(date: time.Date, day_count: Int) -> Int {
@@ -93,18 +117,38 @@ pub fn Plain.held(self) -> List<Int> {
   @notes.filter((instant, note) => note != :decided and not @instants.has(instant)).keys().sorted()
 }
 
-// Returns each meeting's start, series and number, in order.
-pub fn meetings(calendar: [Plain]) -> List<(Int, Int, Int)> {
-  var found = List<(Int, Int, Int)>()
+// Returns the call that takes place for one of the series' instants.
+pub fn Plain.call_for(self, instant: Int) -> Call? {
+  match @notes.get(instant) {
+    none => Call { start: instant, minutes: @minutes, title: @title }
+    some(:changed(call)) => call
+    else => none
+  }
+}
+
+// Returns what `list` should print for a clock.
+pub fn listing(calendar: [Plain], zone: Zone) -> Text {
+  var found = List<(Int, Int, Int, Text)>()
   for series_index, series in calendar {
     for index, instant in series.instants {
-      match series.notes.get(instant) {
-        none => found.push((instant, series_index + 1, index + 1))
-        some(:moved(start)) => found.push((start, series_index + 1, index + 1))
-        else => {}
-      }
+      call = series.call_for(instant) else continue
+      found.push((call.start, series_index + 1, index + 1, call.text(zone)))
     }
   }
 
-  found.sorted()
+  found.sorted().map(((_, id, number, text)) => "{text} (series {id} #{number})\n").join("")
+}
+
+// Returns what `held` should print.
+pub fn held_listing(calendar: [Plain]) -> Text {
+  var text = ""
+  for index, series in calendar {
+    for instant in series.held() {
+      call = series.call_for(instant)
+      note = if call is some(found) { "changed to {found.text(series.zone)}" } else { "canceled" }
+      text.add("series {index + 1}: {day_text(instant, series.zone)} {note}\n")
+    }
+  }
+
+  text
 }

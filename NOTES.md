@@ -19,11 +19,11 @@
 - Series are numbered in the order that they're made, and a number never changes. A canceled meeting still counts as an occurrence.
 - A month that lacks a pattern's day, such as the 31st or a fifth Friday, has no meeting.
 - Intervals are counted from the first meeting, and weeks begin on Monday. Restating moves the start of the week along with the meetings.
-- A new pattern with the same interval keeps to the same days, weeks or months in turn, unless `--from` is given.
+- A new pattern with the same interval keeps to the same days, weeks or months in turn, unless `--from` is given. Individual meetings have no interval, so their new pattern starts afresh.
 - Every series has at least one occurrence, so an edit that would leave none is refused.
 - A meeting that has been moved belongs to its original day, both in a split and under a new pattern.
 - After a split, neither part's pattern can reach past the split's date into the other's time.
-- Restating uses any monthly pattern that gives exactly the shifted dates up to the series' end, and prefers one like the original. Individual meetings become monthly again when a later shift allows it.
+- Restating uses any monthly pattern that gives exactly the shifted dates up to the series' end, and prefers one like the original. If the original's interval doesn't fit, it takes the longest that does. Individual meetings become monthly again when a later shift allows it.
 - A held exception applies again by itself if a later pattern has its day. So does a cancellation that was kept.
 - A held change isn't among the meetings that `list` prints. Once it's kept as its own series, its original day counts as canceled.
 - While any exception needs a decision, every command that succeeds says so on standard error.

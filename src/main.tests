@@ -355,7 +355,7 @@ type Action =
   | split
   | split_on(days_from_meeting: Nudge)
   | restate(Zone)
-  | repattern(Rule)
+  | repattern(Rule, days_added_before: Nudge?, days_added_after: Nudge?)
   | keep
   | drop
 
@@ -393,12 +393,16 @@ fn take_step(edit calendar: List<Plain>, step: Step) -> (Text, Bool) {
       ("split {id} {date}", split(edit calendar, id, cut))
     }
     :restate(zone) => {
-      series.zone = zone
+      series.restate(zone)
       ("restate {id} {zone.text}", true)
     }
-    :repattern(rule) => {
-      from = model.date_at(series.first, series.zone)
-      ("repattern {id} --every '{rule.phrase}' --from {from}", series.follow(rule))
+    :repattern(rule, before, after) => {
+      first = before.map(day_count => series.first - day_count * minutes_per_day)
+      last = after.map(day_count => series.last + day_count * minutes_per_day)
+      var command = "repattern {id} --every '{rule.phrase()}'"
+      if first is some(from) { command.add(" --from {model.date_at(from, series.zone)}") }
+      if last is some(until) { command.add(" --until {model.date_at(until, series.zone)}") }
+      (command, series.follow(rule, first, last))
     }
     :keep | :drop => decide(edit calendar, id, step)
   }
@@ -476,15 +480,14 @@ fn expect_same_as(calendar: [Plain]) {
   expect output_of("list --offset +00:00", held) == model.listing(calendar, :utc)
 }
 
-test "any run of edits agrees with a plain list of instants" (rule: Rule, steps: Steps)
-    with scenarios {
-  set_time_limit(120s)
+// Adds a series in Apia, and then takes each step in both the program and the model.
+fn expect_agreement(rule: Rule, steps: [Step]) {
   first = (time.parse("2027-12-20T23:30:00+13:00") else panic("not a time")).seconds() / 60
-  var calendar: List<Plain> = [Plain { zone: :apia, first, last: first + 102 * 1440 }]
+  var calendar: List<Plain> = [Plain { zone: :apia, first, last: first + 193 * minutes_per_day }]
   expect calendar[0].follow(rule)
   scenarios.run(main, autostart: false, () => {
     _ = output_of(
-      "add Call --from 2027-12-20 --until 2028-03-31 --at 23:30 --offset +13:00 --every '{rule.phrase}'"
+      "add Call --from 2027-12-20 --until 2028-06-30 --at 23:30 --offset +13:00 --every '{rule.phrase()}'"
     )
     for step in steps {
       (command, is_allowed) = take_step(edit calendar, step)
@@ -492,4 +495,38 @@ test "any run of edits agrees with a plain list of instants" (rule: Rule, steps:
       expect_same_as(calendar)
     }
   })
+}
+
+test "any run of edits agrees with a plain list of instants" (rule: Rule, steps: Steps)
+    with scenarios {
+  set_time_limit(120s)
+  expect_agreement(rule, steps)
+}
+
+// Generated runs seldom line up the steps of the next two tests, so these try every case.
+test "a new pattern keeps to the same days, weeks or months after a split and a restate"
+    with scenarios {
+  rule = each(Rule.all.filter(other => other.interval > 1))
+  next = each(Rule.all.filter(other => (other.unit, other.interval) == (rule.unit, rule.interval)))
+  expect_agreement(rule, [
+    Step { action: :split_on(each(1, 20)) },
+    Step { series: 1, choice: 1, action: :cancel },
+    Step { series: 1, action: :restate(each(Zone.all)) },
+    Step { series: 1, action: :repattern(next, none, 40) },
+    Step { series: 1, action: :repattern(next, 0, none) },
+  ])
+}
+
+test "each part of a split can reach the split on any clock, and no further" with scenarios {
+  expect_agreement(:tuesdays, [
+    Step { choice: 3, action: :cancel },
+    Step { choice: 4, action: :cancel },
+    Step { action: :split_on(each(22, 28)) },
+    Step { series: 0, action: :restate(each(Zone.all)) },
+    Step { series: 1, action: :restate(each(Zone.all)) },
+    Step { series: 0, action: :repattern(:every_day, none, 1) },
+    Step { series: 1, action: :repattern(:every_day, 1, none) },
+    Step { series: 0, action: :repattern(:every_day, 1, 0) },
+    Step { series: 1, action: :repattern(:every_day, 0, 1) },
+  ])
 }

@@ -4,18 +4,34 @@ import time
 
 pub const minutes_per_day = 1440
 const weekday_names: [Str; 7] = ["Mon", "Tue", "Wed", "Thu", "Fri", "Sat", "Sun"]
+const ordinals: [Str; 5] = ["1st", "2nd", "3rd", "4th", "5th"]
 
-pub table Rule         | phrase: Str                | interval: Int {
-  every_day            | "day"                      | 1
-  third_days           | "3 days"                   | 3
-  tuesdays             | "week on Tue"              | 1
-  mondays_and_tuesdays | "2 weeks on Mon,Tue"       | 2
-  firsts               | "month on day 1"           | 1
-  thirtieths           | "month on day 30"          | 1
-  month_ends           | "month on the last day"    | 1
-  first_tuesdays       | "month on the 1st Tue"     | 1
-  last_mondays         | "2 months on the last Mon" | 2
+pub type Unit = day | week | month
+
+// Rules come in groups with the same interval, so that one can take over another's rhythm.
+pub table Rule         | unit: Unit | interval: Int | days: Str {
+  every_day            | :day       | 1             | ""
+  third_days           | :day       | 3             | ""
+  tuesdays             | :week      | 1             | "Tue"
+  mondays_and_tuesdays | :week      | 2             | "Mon,Tue"
+  weekends             | :week      | 2             | "Sat,Sun"
+  firsts               | :month     | 1             | "day 1"
+  thirtieths           | :month     | 1             | "day 30"
+  month_ends           | :month     | 1             | "the last day"
+  first_tuesdays       | :month     | 1             | "the 1st Tue"
+  last_mondays         | :month     | 2             | "the last Mon"
+  alternate_firsts     | :month     | 2             | "day 1"
+  alternate_month_ends | :month     | 2             | "the last day"
 }
+
+pub fn Rule.phrase(self) -> Text {
+  unit = if @interval == 1 { "{@unit.name}" } else { "{@interval} {@unit.name}s" }
+  if @days.is_empty() { unit } else { "{unit} on {@days}" }
+}
+
+// The days, weeks or months in which a series meets. `origin` is in one of them, and for weeks it's
+// on the first day.
+pub data Rhythm { unit: Unit, interval: Int, origin: Int }
 
 pub table Zone | text: Str | minutes: Int {
   apia         | "+13:00"  | 780
@@ -29,11 +45,15 @@ pub table Zone | text: Str | minutes: Int {
 pub data Call { start: Int, minutes: Int, title: Text }
 pub type Note = canceled | decided | changed(Call)
 
-// `first` and `last` are the series' time of day on its first and last days.
+// `first` and `last` are the series' time of day on its first and last days. Splits keep them from
+// going past `earliest` and `latest`. Individual meetings have no rhythm.
 pub data Plain {
   zone: Zone,
   first: Int,
   last: Int,
+  earliest: Int = Int.min_value(),
+  latest: Int = Int.max_value(),
+  rhythm: Rhythm? = none,
   minutes: Int = 60,
   title: Text = "Call",
   instants: List<Int> = [],
@@ -67,47 +87,109 @@ fn month_after(date: time.Date, day_count: Int) -> Int {
   (date.plus_days(day_count) else panic("out of range")).month
 }
 
-// Returns the number of the day, week or month that a date is in, if the rule picks that date.
-fn period(rule: Rule, date: time.Date) -> Int? {
-  (day, week, month) =
-    (date.day_number(), date.monday().day_number() / 7, date.year * 12 + date.month)
-  match rule {
-    :every_day | :third_days => day
-    :tuesdays if date.weekday() == 2 => week
-    :mondays_and_tuesdays if date.weekday() <= 2 => week
-    :firsts if date.day == 1 => month
-    :thirtieths if date.day == 30 => month
-    :month_ends if month_after(date, 1) != date.month => month
-    :first_tuesdays if date.weekday() == 2 and month_after(date, -7) != date.month => month
-    :last_mondays if date.weekday() == 1 and month_after(date, 7) != date.month => month
-    else => none
-  }
+// Returns each way to name a date within its month.
+fn names_in_month(date: time.Date) -> List<Text> {
+  weekday = weekday_names[date.weekday() - 1]
+  weeks_before = [-7, -14, -21, -28].count(day_count => month_after(date, day_count) == date.month)
+  var names: List<Text> = ["day {date.day}", "the {ordinals[weeks_before]} {weekday}"]
+  if month_after(date, 1) != date.month { names.push("the last day") }
+  if month_after(date, 7) != date.month { names.push("the last {weekday}") }
+  names
 }
 
-// Returns false, and changes nothing, if the rule gives no meetings.
-pub fn Plain.follow(edit self, rule: Rule) -> Bool {
-  var instants = List<Int>(), first_period: Int? = none
+// Lists the instants from the first day to the last whose dates have the name `days`.
+fn Plain.named(self, unit: Unit, days: Str) -> List<Int> {
+  var instants = List<Int>()
   for instant in @first..=@last by minutes_per_day {
-    number = period(rule, date_at(instant, @zone)) else continue
-    start = first_period else number
-    first_period = start
-    if (number - start) % rule.interval == 0 { instants.push(instant) }
+    date = date_at(instant, @zone)
+    is_named = match unit {
+      :day => true
+      :week => days.contains(weekday_names[date.weekday() - 1])
+      :month => names_in_month(date).any(name => name == days)
+    }
+
+    if is_named { instants.push(instant) }
   }
 
-  if instants.is_empty() { return false }
-  @instants = instants
-  for instant in instants {
-    if @notes.get(instant) == :decided { @notes[instant] = :canceled }
+  instants
+}
+
+fn Rhythm.has(self, instant: Int, zone: Zone) -> Bool {
+  (date, origin) = (date_at(instant, zone), date_at(@origin, zone))
+  days_since = date.day_number() - origin.day_number()
+  units_since = match @unit {
+    :day => days_since
+    :week => days_since.floor_div(7)
+    :month => (date.year - origin.year) * 12 + date.month - origin.month
   }
 
+  units_since % @interval == 0
+}
+
+// Returns false, and changes nothing, if the rule gives no meetings or would reach past a split.
+pub fn Plain.follow(edit self, rule: Rule, first: Int? = none, last: Int? = none) -> Bool {
+  var next = Plain { ..self, first: first else @first, last: last else @last }
+  if next.first < @earliest or next.last > @latest { return false }
+  named = next.named(rule.unit, rule.days)
+  start = named.first() else return false
+  days_into_unit = if rule.unit is :week { date_at(start, @zone).weekday() - 1 } else { 0 }
+  var rhythm = Rhythm {
+    unit: rule.unit,
+    interval: rule.interval,
+    origin: start - days_into_unit * minutes_per_day,
+  }
+
+  if first is none
+      and @rhythm is some(had)
+      and (had.unit, had.interval) == (rule.unit, rule.interval) {
+    rhythm = had
+  }
+
+  next.rhythm = rhythm
+  next.instants = named.filter(instant => rhythm.has(instant, next.zone))
+  if next.instants.is_empty() { return false }
+  for instant in next.instants {
+    if next.notes.get(instant) == :decided { next.notes[instant] = :canceled }
+  }
+
+  self = next
   true
 }
 
+// No instant changes. Days and weeks move with the meetings, but months have to be found again.
+pub fn Plain.restate(edit self, zone: Zone) {
+  dates_move = date_at(@first, zone) != date_at(@first, @zone)
+  @zone = zone
+  if dates_move and @rhythm?.unit is not some(:day | :week) { @rhythm = @monthly_rhythm() }
+}
+
+// Tries every monthly pattern: those with the series' interval, and then from the longest down.
+fn Plain.monthly_rhythm(self) -> Rhythm? {
+  var intervals = List<Int>()
+  if @rhythm is some(had) { intervals.push(had.interval) }
+  if @instants.size > 1 {
+    for interval in reverse 1..=(@last - @first) / (28 * minutes_per_day) {
+      intervals.push(interval)
+    }
+  }
+
+  choices = names_in_month(date_at(@instants[0], @zone)).map(name => @named(:month, name))
+  for interval in intervals {
+    rhythm = Rhythm { unit: :month, interval, origin: @instants[0] }
+    for named in choices {
+      if named.filter(instant => rhythm.has(instant, @zone)) == @instants { return rhythm }
+    }
+  }
+
+  none
+}
+
 pub fn Plain.split(edit self, cut: Int) -> Plain {
-  var later = Plain { ..self, first: cut }
+  var later = Plain { ..self, first: cut, earliest: cut }
   later.instants.retain(instant => instant >= cut)
   later.notes.retain((instant, _) => instant >= cut)
   @last = cut - minutes_per_day
+  @latest = @last
   @instants.retain(instant => instant < cut)
   @notes.retain((instant, _) => instant < cut)
   later

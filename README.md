@@ -59,6 +59,7 @@ A calendar file is the bytes `RASC`, a big-endian CRC-32 of the rest, and then t
 
 ## What's proved
 These hold for every series in memory:
+- It has at least one occurrence. A file with a series that has none is refused.
 - After a split, each meeting and each exception is in exactly one of the two parts, at the same instant. A split is refused only if a part would have no occurrences.
 - Restating leaves every meeting and exception at the same instant. It's refused only within two days of the ends of the years 0001 to 9998.
 - No edit of a series brings back a meeting that's canceled in it, or in a part that it was split from or that was split from it.

@@ -47,6 +47,12 @@ test "a series outside its bounds is refused" {
   expect decode(seal(bytes.encode(SavedCalendar { series: [saved] }))) fails :invalid
 }
 
+test "a series with no occurrences is refused" {
+  var saved = to_saved(sample()[1])
+  saved.schedule.pattern.until = day(each("2027-01-28", "2026-12-31"))
+  expect decode(seal(bytes.encode(SavedCalendar { series: [saved] }))) fails :invalid
+}
+
 test "a numbered exception that's marked as decided is refused" {
   var saved = to_saved(sample()[0])
   saved.exceptions.by_number[1] = :settled

@@ -51,7 +51,7 @@ pub fn Pattern.starting(repeat: Repeat, from: Day, until: Day) -> Pattern? {
 pub fn Pattern.changed(self, repeat: Repeat, from: Day?, until: Day) -> Pattern? {
   if from is none and have_same_interval(repeat, @repeat) {
     pattern = Pattern { ..self, repeat, until }
-    return if pattern.days().is_empty() { none } else { pattern }
+    return if pattern.has_meetings() { pattern } else { none }
   }
 
   Pattern.starting(repeat, from else @from, until)
@@ -92,6 +92,16 @@ pub fn Pattern.days(self) -> RisingDays {
   }
 
   found
+}
+
+pub fn Pattern.has_meetings(self) -> Bool {
+  claim result == any day: Day { @falls_on(day) }
+
+  for day in @from..@until + 1 {
+    if @falls_on(day) { return true }
+  }
+
+  false
 }
 
 // Returns the part of the pattern between two of its days, in the same rhythm.

@@ -27,6 +27,8 @@ pub type Series {
   pub readonly bounds: Bounds = Bounds {},
   pub readonly exceptions: Map<Instant, Exception> = Map(),
 }
+  // Every series has at least one occurrence.
+  claim any day: Day { @schedule.pattern.falls_on(day) }
   claim @bounds.covers(@schedule)
   claim every slot, exception in @exceptions { not (exception is :settled and @schedule.has(slot)) }
 
@@ -63,6 +65,8 @@ pub fn Bounds.covers(self, schedule: Schedule) -> Bool {
 }
 
 pub fn Series.new(title: Title, minutes: Minutes, schedule: Schedule) -> Series {
+  proved require schedule.pattern.has_meetings()
+
   Series { title, minutes, schedule }
 }
 
@@ -74,7 +78,7 @@ pub fn Series.restore(
   bounds: Bounds,
   take exceptions: Map<Instant, Exception>,
 ) -> Series? {
-  if not bounds.covers(schedule) { return none }
+  if not (schedule.pattern.has_meetings() and bounds.covers(schedule)) { return none }
   if exceptions.any((slot, exception) => exception is :settled and schedule.has(slot)) {
     return none
   }
@@ -192,6 +196,7 @@ pub fn Series.restate(edit self, offset: Offset) {
 
 // Replaces the pattern. Each exception stays on its day, and is held while that day has no meeting.
 pub fn Series.repattern(edit self, pattern: Pattern) {
+  proved require pattern.has_meetings()
   claim succeeds == (old @bounds).covers(Schedule { ..old @schedule, pattern })
   claim if succeeds { @schedule == Schedule { ..old @schedule, pattern } }
   claim every slot: Instant {
@@ -259,6 +264,7 @@ pub fn Series.keep(edit self, slot: Instant) -> Series? {
 fn single_meeting(meeting: Meeting, offset: Offset) -> Series {
   day = Day.of(clock.local_day(meeting.start, offset)) else fail Refusal.out_of_range
   pattern = Pattern { repeat: :individual([day]), anchor: day, from: day, until: day }
+  prove pattern.falls_on(day)
   at = clock.local_time(meeting.start, offset)
   Series(meeting.title, meeting.minutes, Schedule { pattern, at, offset })
 }

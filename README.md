@@ -65,6 +65,7 @@ These hold for every series in memory:
 - No edit of a series brings back a meeting that's canceled in it, or in a part that it was split from or that was split from it.
 - Canceling or changing a meeting touches no other.
 - A new pattern keeps every exception on its day. Each one that stops fitting is among those that need a decision.
+- Keeping a held change makes a series with that meeting and no other. Keeping a cancellation makes none.
 - Exceptions that are numbered for saving come back on the same meetings, and exception n is that of the nth occurrence.
 
 ## What's only tested

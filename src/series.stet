@@ -242,10 +242,11 @@ pub fn Series.undecided(self) -> List<Instant> {
 // Accepts a held exception. A changed meeting is returned as a series of its own, and its slot
 // here is closed, so that it doesn't take place twice if that day comes back.
 pub fn Series.keep(edit self, slot: Instant) -> Series? {
+  claim succeeds == (old self).can_keep(slot)
   claim if succeeds { (old self).is_undecided(slot) and @is_settled(slot) }
   claim if succeeds and (old self).is_canceled(slot) { result is none }
   claim if succeeds and (old @exceptions).get(slot) is some(:changed(meeting)) {
-    result is some(single) and single.meeting_for(meeting.start) == meeting
+    result is some(single) and single.is_just(meeting)
   }
 
   claim differs_only_at(slot, old self, self)
@@ -262,6 +263,9 @@ pub fn Series.keep(edit self, slot: Instant) -> Series? {
 }
 
 fn single_meeting(meeting: Meeting, offset: Offset) -> Series {
+  claim succeeds == (Day.of(clock.local_day(meeting.start, offset)) is not none)
+  claim if succeeds { result.is_just(meeting) }
+
   day = Day.of(clock.local_day(meeting.start, offset)) else fail Refusal.out_of_range
   pattern = Pattern { repeat: :individual([day]), anchor: day, from: day, until: day }
   prove pattern.falls_on(day)
@@ -283,6 +287,20 @@ pub fn Series.drop(edit self, slot: Instant) {
 // Whether the slot is canceled here, or has been split off.
 spec fn Series.rules_out(self, slot: Instant) -> Bool {
   @is_canceled(slot) or not @bounds.has(slot)
+}
+
+// A held change can only be kept if its own date is in the years that a series can have.
+spec fn Series.can_keep(self, slot: Instant) -> Bool {
+  if not @is_undecided(slot) { return false }
+  some(:changed(meeting)) = @exceptions.get(slot) else return true
+  Day.of(clock.local_day(meeting.start, @schedule.offset)) is not none
+}
+
+// Whether the series has this meeting, and no other meeting or exception.
+spec fn Series.is_just(self, meeting: Meeting) -> Bool {
+  @exceptions.is_empty()
+    and @meeting_for(meeting.start) == meeting
+    and every slot: Instant { slot == meeting.start or @meeting_for(slot) is none }
 }
 
 spec fn Series.knows_nothing_of(self, slot: Instant) -> Bool {

@@ -69,4 +69,8 @@ fn from_saved(saved: SavedSeries) -> Series {
 }
 
 // A series that's numbered for saving reads back with each exception on its own meeting.
-pub proof fn series_reads_back(series: Series) { claim from_saved(to_saved(series)) == series }
+pub proof fn series_reads_back(series: Series) {
+  claim from_saved(to_saved(series)) == series
+
+  numbering.numbers_read_back(series.schedule.slots(), series.exceptions)
+}

@@ -53,6 +53,13 @@ test "a series with no occurrences is refused" {
   expect decode(seal(bytes.encode(SavedCalendar { series: [saved] }))) fails :invalid
 }
 
+test "an exception that's held at another time of day, or beyond a split, is refused" {
+  var saved = to_saved(sample()[0])
+  slot = instant(each("2027-01-12T09:01:00+13:00", "2026-12-31T09:00:00+13:00"))
+  saved.exceptions.held[slot] = :canceled
+  expect decode(seal(bytes.encode(SavedCalendar { series: [saved] }))) fails :invalid
+}
+
 test "a numbered exception that's marked as decided is refused" {
   var saved = to_saved(sample()[0])
   saved.exceptions.by_number[1] = :settled

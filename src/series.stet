@@ -32,6 +32,9 @@ pub type Series {
   claim @bounds.covers(@schedule)
   claim every slot, exception in @exceptions { not (exception is :settled and @schedule.has(slot)) }
 
+  // Every exception is where a pattern could put a meeting, so a date identifies a held one.
+  claim every slot, _ in @exceptions { is_possible_slot(slot, @schedule, @bounds) }
+
   // A canceled meeting never comes back.
   claim every method {
     every slot: Instant {
@@ -64,6 +67,10 @@ pub fn Bounds.covers(self, schedule: Schedule) -> Bool {
   @has(schedule.slot_on(schedule.pattern.from)) and @has(schedule.slot_on(schedule.pattern.until))
 }
 
+fn is_possible_slot(slot: Instant, schedule: Schedule, bounds: Bounds) -> Bool {
+  bounds.has(slot) and clock.local_time(slot, schedule.offset) == schedule.at
+}
+
 pub fn Series.new(title: Title, minutes: Minutes, schedule: Schedule) -> Series {
   proved require schedule.pattern.has_meetings()
 
@@ -83,6 +90,7 @@ pub fn Series.restore(
     return none
   }
 
+  if exceptions.any((slot, _) => not is_possible_slot(slot, schedule, bounds)) { return none }
   Series { title, minutes, schedule, bounds, exceptions }
 }
 

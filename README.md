@@ -58,6 +58,12 @@ The exit code is 0 for success, 1 for an edit that's refused, 2 for a wrong comm
 A calendar file is the bytes `RASC`, a big-endian CRC-32 of the rest, and then the records of [src/calendar_file.stet](src/calendar_file.stet) in Stet's binary encoding.
 
 ## What's proved
+These hold for every command on every calendar in memory:
+- A split or a restate leaves the whole calendar's meetings and exceptions as they were. None moves, is lost or is doubled.
+- A command touches no series but the one that it names, and no series' number changes. One that's refused, or that only prints, changes nothing.
+- No command brings back a canceled meeting, in its series or in a part that's split from it.
+- The count of exceptions that need a decision is above zero exactly when there's one.
+
 These hold for every series in memory:
 - It has at least one occurrence. A file with a series that has none is refused.
 - After a split, each meeting and each exception is in exactly one of the two parts, at the same instant. A split is refused only if a part would have no occurrences.

@@ -1,17 +1,34 @@
 // Carries out a command on a calendar in memory. A series' number is its position, from 1.
 import ./arguments { Add, Change, Command, MeetingArgument, Repattern }
-import ./clock { Instant }
+import ./clock { Instant, Offset }
 import ./days { Day }
 import ./pattern { Pattern }
 import ./report
+import ./rules
 import ./schedule { Schedule }
 import ./series { Meeting, Refusal, Series, Title }
 
 // What to print, and how many exceptions in the whole calendar still need a decision.
 pub data Outcome { text: Text, undecided_count: Int }
 
-// After a failure, the calendar mustn't be saved.
 pub fn run(edit calendar: List<Series>, command: Command) -> Outcome {
+  claim if fails or command is :show | :list(_) | :held { identical(calendar, old calendar) }
+  claim rules.touches_only(rules.target_of(command), old calendar, calendar)
+  claim if command is :split(_, _) | :restate(_, _) {
+    rules.have_same_meetings(old calendar, calendar)
+      and rules.have_same_exceptions(old calendar, calendar)
+  }
+
+  // A canceled meeting comes back neither in its own series nor in a part that's split from it.
+  claim every i in 0..(old calendar).size { rules.revives_nothing((old calendar)[i], calendar[i]) }
+  claim if succeeds and command is :split(id, _) {
+    rules.revives_nothing((old calendar)[id - 1], calendar[(old calendar).size])
+  }
+
+  claim if succeeds {
+    (result.undecided_count > 0) == rules.needs_a_decision(calendar)
+  }
+
   text = match command {
     :add(title, options) => append(edit calendar, new_series(title, options))
     :show => report.calendar_text(calendar)
@@ -23,8 +40,7 @@ pub fn run(edit calendar: List<Series>, command: Command) -> Outcome {
       series.change(slot, changed_meeting(series, slot, options))
     })
     :split(id, meeting) => split(edit calendar, id, meeting)
-    :restate(id, argument) =>
-      edit_series(edit calendar, id, (edit series) => series.restate(argument.offset))
+    :restate(id, argument) => restate(edit calendar, id, argument.offset)
     :repattern(id, options) =>
       edit_series(edit calendar, id, (edit series) => repattern(edit series, options))
     :held => report.held_text(calendar)
@@ -36,7 +52,22 @@ pub fn run(edit calendar: List<Series>, command: Command) -> Outcome {
     )
   }
 
-  Outcome { text, undecided_count: calendar.sum(series => series.undecided().size) }
+  Outcome { text, undecided_count: count_undecided(calendar) }
+}
+
+fn count_undecided(calendar: [Series]) -> Int {
+  claim (result > 0) == rules.needs_a_decision(calendar)
+
+  var count = 0
+  for i, series in calendar {
+    invariant count >= 0 and (count > 0) == rules.needs_a_decision(calendar[..i])
+
+    undecided = series.undecided()
+    prove if undecided.size > 0 { undecided.has(undecided[0]) }
+    count += undecided.size
+  }
+
+  count
 }
 
 // Edits one series, and describes it as it then is.
@@ -51,10 +82,20 @@ fn edit_series(
 }
 
 fn split(edit calendar: List<Series>, id: Int, meeting: MeetingArgument) -> Text {
+  claim rules.have_same_meetings(old calendar, calendar)
+  claim rules.have_same_exceptions(old calendar, calendar)
+
   edit series = calendar[index_of(calendar, id)]
   later = series.split_off(day_for(series, meeting))
   earlier_text = report.series_text(id, series)
   earlier_text + append(edit calendar, later)
+}
+
+fn restate(edit calendar: List<Series>, id: Int, offset: Offset) -> Text {
+  claim rules.have_same_meetings(old calendar, calendar)
+  claim rules.have_same_exceptions(old calendar, calendar)
+
+  edit_series(edit calendar, id, (edit series) => series.restate(offset))
 }
 
 fn repattern(edit series: Series, options: Repattern) {

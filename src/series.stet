@@ -35,6 +35,11 @@ pub type Series {
   // Every exception is where a pattern could put a meeting, so a date identifies a held one.
   claim every slot, _ in @exceptions { is_possible_slot(slot, @schedule, @bounds) }
 
+  // A refused edit changes nothing.
+  claim every method {
+    if fails { identical(self, old self) }
+  }
+
   // A canceled meeting never comes back.
   claim every method {
     every slot: Instant {
@@ -293,7 +298,7 @@ pub fn Series.drop(edit self, slot: Instant) {
 }
 
 // Whether the slot is canceled here, or has been split off.
-spec fn Series.rules_out(self, slot: Instant) -> Bool {
+pub spec fn Series.rules_out(self, slot: Instant) -> Bool {
   @is_canceled(slot) or not @bounds.has(slot)
 }
 

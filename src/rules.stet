@@ -1,0 +1,53 @@
+// The rules of NOTES.md, as they apply to a whole calendar. `commands.run` is proved to keep them.
+import ./arguments { Command }
+import ./clock { Instant }
+import ./series { Exception, Meeting, Series }
+
+// Returns the number of the series that a command edits.
+pub spec fn target_of(command: Command) -> Int? {
+  match command {
+    :add(_, _) | :show | :list(_) | :held => none
+    :cancel(id, _) | :change(id, _, _) | :split(id, _) | :restate(id, _) => id
+    :repattern(id, _) | :keep(id, _) | :drop(id, _) => id
+  }
+}
+
+// Whether every series still has its number, and all but one are just as they were.
+pub spec fn touches_only(id: Int?, before: [Series], after: [Series]) -> Bool {
+  before.size <= after.size
+    and every i in 0..before.size { id == i + 1 or identical(after[i], before[i]) }
+}
+
+// This counts each meeting, so that one which is doubled is noticed.
+pub spec fn have_same_meetings(a: [Series], b: [Series]) -> Bool {
+  every slot: Instant {
+    every meeting: Meeting {
+      a.count(series => series.meeting_for(slot) == meeting)
+        == b.count(series => series.meeting_for(slot) == meeting)
+    }
+  }
+}
+
+pub spec fn have_same_exceptions(a: [Series], b: [Series]) -> Bool {
+  every slot: Instant {
+    every exception: Exception {
+      a.count(series => series.exceptions.get(slot) == exception)
+        == b.count(series => series.exceptions.get(slot) == exception)
+    }
+  }
+}
+
+// Whether every slot that `earlier` has canceled or split off is ruled out in `later` too.
+pub spec fn revives_nothing(earlier: Series, later: Series) -> Bool {
+  every slot: Instant {
+    if earlier.rules_out(slot) { later.rules_out(slot) and later.meeting_for(slot) is none }
+  }
+}
+
+pub spec fn needs_a_decision(calendar: [Series]) -> Bool {
+  any series in calendar {
+    any slot: Instant {
+      series.exceptions.get(slot) is some(:canceled | :changed(_)) and not series.schedule.has(slot)
+    }
+  }
+}

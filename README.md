@@ -60,6 +60,7 @@ A calendar file is the bytes `RASC`, a big-endian CRC-32 of the rest, and then t
 ## What's proved
 These hold for every command on every calendar in memory:
 - A split or a restate leaves the whole calendar's meetings and exceptions as they were. None moves, is lost or is doubled.
+- Each command makes the edit that it names, on the meeting that it names, and is refused exactly when [src/effects.stet](src/effects.stet) says.
 - A command touches no series but the one that it names, and no series' number changes. One that's refused, or that only prints, changes nothing.
 - No command brings back a canceled meeting, in its series or in a part that's split from it.
 - The count of exceptions that need a decision is above zero exactly when there's one.

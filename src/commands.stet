@@ -2,6 +2,7 @@
 import ./arguments { Add, Change, Command, MeetingArgument, Repattern }
 import ./clock { Instant, Offset }
 import ./days { Day }
+import ./effects
 import ./pattern { Pattern }
 import ./report
 import ./rules
@@ -12,6 +13,8 @@ import ./series { Meeting, Refusal, Series, Title }
 pub data Outcome { text: Text, undecided_count: Int }
 
 pub fn run(edit calendar: List<Series>, command: Command) -> Outcome {
+  claim succeeds == effects.is_allowed(command, old calendar)
+  claim if succeeds { effects.is_carried_out(command, old calendar, calendar) }
   claim if fails or command is :show | :list(_) | :held { identical(calendar, old calendar) }
   claim rules.touches_only(rules.target_of(command), old calendar, calendar)
   claim if command is :split(_, _) | :restate(_, _) {
@@ -84,6 +87,9 @@ fn edit_series(
 fn split(edit calendar: List<Series>, id: Int, meeting: MeetingArgument) -> Text {
   claim rules.have_same_meetings(old calendar, calendar)
   claim rules.have_same_exceptions(old calendar, calendar)
+  claim if succeeds {
+    rules.revives_nothing((old calendar)[id - 1], calendar[(old calendar).size])
+  }
 
   edit series = calendar[index_of(calendar, id)]
   later = series.split_off(day_for(series, meeting))

@@ -35,9 +35,17 @@ pub fn Schedule.restated(self, offset: Offset) -> Schedule? {
       and other.slot_on(other.pattern.until) == @slot_on(@pattern.until)
   }
 
+  claim (result is not none) == @is_in_range_at(offset)
   claim result is not none or @pattern.is_near_the_limits()
 
   minutes = @at + offset - @offset
   pattern = try shifting.shifted(@pattern, minutes.floor_div(clock.minutes_per_day))
   Schedule { pattern, at: minutes.floor_mod(clock.minutes_per_day), offset }
+}
+
+// Whether each of the pattern's own dates is still in the years 0001 to 9998 on another clock.
+pub spec fn Schedule.is_in_range_at(self, offset: Offset) -> Bool {
+  every day in [@pattern.anchor, @pattern.from, @pattern.until] {
+    Day.of(clock.local_day(@slot_on(day), offset)) is not none
+  }
 }

@@ -200,9 +200,7 @@ pub fn Series.split_off(edit self, day: Day) -> Series {
 pub fn Series.restate(edit self, offset: Offset) {
   claim succeeds or (old @schedule).pattern.is_near_the_limits()
   claim if succeeds { @schedule.offset == offset }
-  claim every slot: Instant {
-    agree_on(slot, old self, self) and @schedule.has(slot) == (old @schedule).has(slot)
-  }
+  claim every slot: Instant { agree_on(slot, old self, self) }
 
   @schedule = @schedule.restated(offset) else fail Refusal.out_of_range
 }
@@ -303,28 +301,30 @@ pub spec fn Series.rules_out(self, slot: Instant) -> Bool {
 }
 
 // A held change can only be kept if its own date is in the years that a series can have.
-spec fn Series.can_keep(self, slot: Instant) -> Bool {
+pub spec fn Series.can_keep(self, slot: Instant) -> Bool {
   if not @is_undecided(slot) { return false }
   some(:changed(meeting)) = @exceptions.get(slot) else return true
   Day.of(clock.local_day(meeting.start, @schedule.offset)) is not none
 }
 
 // Whether the series has this meeting, and no other meeting or exception.
-spec fn Series.is_just(self, meeting: Meeting) -> Bool {
+pub spec fn Series.is_just(self, meeting: Meeting) -> Bool {
   @exceptions.is_empty()
     and @meeting_for(meeting.start) == meeting
     and every slot: Instant { slot == meeting.start or @meeting_for(slot) is none }
 }
 
-spec fn Series.knows_nothing_of(self, slot: Instant) -> Bool {
+pub spec fn Series.knows_nothing_of(self, slot: Instant) -> Bool {
   not @bounds.has(slot) and @meeting_for(slot) is none and not @exceptions.has(slot)
 }
 
-// Whether two series have the same meeting, or the same lack of one, and the same exception.
-spec fn agree_on(slot: Instant, a: Series, b: Series) -> Bool {
-  a.meeting_for(slot) == b.meeting_for(slot) and a.exceptions.get(slot) == b.exceptions.get(slot)
+// Whether two series have the same occurrence, meeting and exception, or the same lack of one.
+pub spec fn agree_on(slot: Instant, a: Series, b: Series) -> Bool {
+  a.schedule.has(slot) == b.schedule.has(slot)
+    and a.meeting_for(slot) == b.meeting_for(slot)
+    and a.exceptions.get(slot) == b.exceptions.get(slot)
 }
 
-spec fn differs_only_at(slot: Instant, a: Series, b: Series) -> Bool {
+pub spec fn differs_only_at(slot: Instant, a: Series, b: Series) -> Bool {
   every other: Instant { other == slot or agree_on(other, a, b) }
 }

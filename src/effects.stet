@@ -1,0 +1,145 @@
+// What each command does, and when it's refused. `commands.run` is proved to match.
+import ./arguments { Add, Change, Command, MeetingArgument, Repattern }
+import ./clock { Instant }
+import ./days { Day }
+import ./pattern { Pattern }
+import ./rules
+import ./schedule { Schedule }
+import ./series { Series, Title, agree_on, differs_only_at }
+
+pub spec fn is_allowed(command: Command, calendar: [Series]) -> Bool {
+  if command is :add(_, options) { return first_pattern(options) is not none }
+  id = rules.target_of(command) else return true
+  1 <= id <= calendar.size and is_allowed_on(command, calendar[id - 1])
+}
+
+spec fn is_allowed_on(command: Command, series: Series) -> Bool {
+  schedule = series.schedule
+  match command {
+    :add(_, _) | :show | :list(_) | :held => false
+    :cancel(_, meeting) => slot_named(meeting, schedule) is some(slot) and schedule.has(slot)
+    :change(_, meeting, options) => slot_named(meeting, schedule) is some(slot)
+      and series.meeting_for(slot) is some(current)
+      and (options.on is not none
+        or Day.of(clock.local_day(current.start, schedule.offset)) is not none)
+    :split(_, meeting) => day_named(meeting, schedule) is some(cut)
+      and (any day: Day { day < cut and schedule.pattern.falls_on(day) })
+      and (any day: Day { day >= cut and schedule.pattern.falls_on(day) })
+    :restate(_, argument) => schedule.is_in_range_at(argument.offset)
+    :repattern(_, options) => next_pattern(options, schedule.pattern) is some(pattern)
+      and series.bounds.covers(Schedule { ..schedule, pattern })
+    :keep(_, date) => series.can_keep(schedule.slot_on(date.day))
+    :drop(_, date) => series.is_undecided(schedule.slot_on(date.day))
+      and not series.is_canceled(schedule.slot_on(date.day))
+  }
+}
+
+pub spec fn is_carried_out(command: Command, before: [Series], after: [Series]) -> Bool {
+  if not (before.size <= after.size <= before.size + 1) { return false }
+  added = after.get(before.size)
+  if command is :add(title, options) {
+    return added is some(series) and is_new(title, options, series)
+  }
+
+  id = rules.target_of(command) else return added is none
+  1 <= id <= before.size and is_edited(command, before[id - 1], after[id - 1], added)
+}
+
+spec fn is_new(title: Title, options: Add, series: Series) -> Bool {
+  series.title == title
+    and series.minutes == options.minutes
+    and series.schedule.at == options.at.time
+    and series.schedule.offset == options.offset.offset
+    and series.schedule.pattern == first_pattern(options)
+    and series.exceptions.is_empty()
+}
+
+// `added` is the series that the command put at the end of the calendar.
+spec fn is_edited(command: Command, was: Series, now: Series, added: Series?) -> Bool {
+  schedule = was.schedule
+  if now.title != was.title or now.minutes != was.minutes { return false }
+  if added is not none and command is not (:split(_, _) | :keep(_, _)) { return false }
+  match command {
+    :add(_, _) | :show | :list(_) | :held => false
+    :cancel(_, meeting) => slot_named(meeting, schedule) is some(slot)
+      and now.is_canceled(slot)
+      and differs_only_at(slot, was, now)
+    :change(_, meeting, options) => slot_named(meeting, schedule) is some(slot)
+      and is_changed(slot, options, was, now)
+      and differs_only_at(slot, was, now)
+    :split(_, meeting) => slot_named(meeting, schedule) is some(cut)
+      and added is some(later)
+      and is_split(cut, was, now, later)
+    :restate(_, argument) => now.schedule.offset == argument.offset
+      and every slot: Instant { agree_on(slot, was, now) }
+    :repattern(_, options) => next_pattern(options, schedule.pattern) is some(pattern)
+      and now.schedule == Schedule { ..schedule, pattern }
+      and every slot: Instant { keeps_exception(slot, was, now) }
+    :keep(_, date) => is_kept(schedule.slot_on(date.day), was, now, added)
+    :drop(_, date) => not now.exceptions.has(schedule.slot_on(date.day))
+      and differs_only_at(schedule.slot_on(date.day), was, now)
+  }
+}
+
+// Whatever the options leave out is as it was.
+spec fn is_changed(slot: Instant, options: Change, was: Series, now: Series) -> Bool {
+  (some(before), some(after)) = (was.meeting_for(slot), now.meeting_for(slot)) else return false
+  offset = was.schedule.offset
+  after.title == (options.title else before.title)
+    and after.minutes == (options.minutes else before.minutes)
+    and clock.local_day(after.start, offset)
+      == (options.on?.day else clock.local_day(before.start, offset))
+    and clock.local_time(after.start, offset)
+      == (options.at?.time else clock.local_time(before.start, offset))
+}
+
+spec fn is_split(cut: Instant, whole: Series, earlier: Series, later: Series) -> Bool {
+  every slot: Instant {
+    if slot < cut {
+      agree_on(slot, whole, earlier) and later.knows_nothing_of(slot)
+    } else {
+      agree_on(slot, whole, later) and earlier.knows_nothing_of(slot)
+    }
+  }
+}
+
+// Whether a slot's exception is still there, and needs a decision if it has stopped fitting.
+spec fn keeps_exception(slot: Instant, was: Series, now: Series) -> Bool {
+  is_same = now.exceptions.get(slot) == was.exceptions.get(slot)
+    or (now.is_canceled(slot) and was.is_canceled(slot))
+  was_live = was.is_undecided(slot) or (was.exceptions.has(slot) and was.schedule.has(slot))
+  is_same and if was_live { now.schedule.has(slot) or now.is_undecided(slot) }
+}
+
+spec fn is_kept(slot: Instant, was: Series, now: Series, added: Series?) -> Bool {
+  now.is_canceled(slot)
+    and not now.is_undecided(slot)
+    and differs_only_at(slot, was, now)
+    and match was.exceptions.get(slot) {
+      some(:changed(meeting)) => added is some(single) and single.is_just(meeting)
+      else => added is none
+    }
+}
+
+spec fn first_pattern(options: Add) -> Pattern? {
+  from = options.from.day
+  match (options.every, options.until) {
+    (some(argument), some(until)) => Pattern.starting(argument.repeat, from, until.day)
+    else => Pattern.starting(:individual([from]), from, from)
+  }
+}
+
+spec fn next_pattern(options: Repattern, current: Pattern) -> Pattern? {
+  current.changed(options.every.repeat, options.from?.day, options.until?.day else current.until)
+}
+
+spec fn day_named(meeting: MeetingArgument, schedule: Schedule) -> Day? {
+  match meeting {
+    :number(number) => if number >= 1 { schedule.pattern.days().get(number - 1) } else { none }
+    :day(day) => day
+  }
+}
+
+spec fn slot_named(meeting: MeetingArgument, schedule: Schedule) -> Instant? {
+  schedule.slot_on(try day_named(meeting, schedule))
+}

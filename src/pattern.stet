@@ -37,6 +37,22 @@ pub fn MonthDay.picks(self, day: Day) -> Bool {
 // Returns the pattern whose intervals are counted from its first meeting, with weeks that begin on
 // Monday. Returns none if it would have no meetings.
 pub fn Pattern.starting(repeat: Repeat, from: Day, until: Day) -> Pattern? {
+  claim (result is not none) == any day in from..=until { repeat.names(day) }
+  claim if result is some(pattern) {
+    pattern.repeat == repeat and pattern.from == from and pattern.until == until
+  }
+
+  // The first day that has the right name always meets.
+  claim if result is some(pattern) {
+    any first in from..=until {
+      pattern.falls_on(first) and every day in from..first { not repeat.names(day) }
+    }
+  }
+
+  claim if result is some(pattern) and repeat is :weekly(_, _) {
+    Weekday.of(pattern.anchor) == :mon
+  }
+
   for day in from..=until {
     anchor = if repeat is :weekly(_, _) { day - Int(Weekday.of(day)) } else { day }
     pattern = Pattern { repeat, anchor, from, until }
@@ -49,6 +65,17 @@ pub fn Pattern.starting(repeat: Repeat, from: Day, until: Day) -> Pattern? {
 // Returns the pattern that replaces this one, or none if it would have no meetings. With the same
 // interval and no new first day, it keeps to the same days, weeks or months in turn.
 pub fn Pattern.changed(self, repeat: Repeat, from: Day?, until: Day) -> Pattern? {
+  claim if result is some(pattern) {
+    pattern.repeat == repeat and pattern.from == (from else @from) and pattern.until == until
+  }
+
+  // Giving the same pattern again, with no new first day, moves no meeting.
+  claim if repeat == @repeat and repeat is not :individual(_) and from is none {
+    every day in @from..=min(@until, until) {
+      @falls_on(day) == (result is some(pattern) and pattern.falls_on(day))
+    }
+  }
+
   if from is none and have_same_interval(repeat, @repeat) {
     pattern = Pattern { ..self, repeat, until }
     return if pattern.has_meetings() { pattern } else { none }
@@ -66,6 +93,8 @@ fn have_same_interval(a: Repeat, b: Repeat) -> Bool {
 }
 
 pub fn Pattern.falls_on(self, day: Day) -> Bool {
+  claim if result { @from <= day <= @until and @repeat.names(day) }
+
   @from <= day <= @until and match @repeat {
     :daily(interval) => (day - @anchor) % interval == 0
     :weekly(interval, weekdays) =>
@@ -119,6 +148,16 @@ pub fn Pattern.between(self, from: Day, until: Day) -> Pattern {
   }
 
   part
+}
+
+// Whether a pattern would meet on this day if it skipped no days, weeks or months.
+pub spec fn Repeat.names(self, day: Day) -> Bool {
+  match self {
+    :daily(_) => true
+    :weekly(_, weekdays) => weekdays.has(Weekday.of(day))
+    :monthly(_, month_day) => month_day.picks(day)
+    :individual(listed) => listed.has(day)
+  }
 }
 
 // Whether one of its dates is within two days of either end of the years 0001 to 9998.

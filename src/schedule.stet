@@ -14,6 +14,10 @@ pub type Slots = List<Instant> where every i in 1..it.size { it[i - 1] < it[i] }
 pub fn Schedule.slot_on(self, day: Day) -> Instant { clock.instant(day, @at, @offset) }
 
 pub fn Schedule.has(self, slot: Instant) -> Bool {
+  claim result == any day: Day {
+    @pattern.falls_on(day) and slot + @offset == day * 24 * 60 + @at
+  }
+
   day = Day.of(clock.local_day(slot, @offset)) else return false
   clock.local_time(slot, @offset) == @at and @pattern.falls_on(day)
 }

@@ -105,6 +105,12 @@ pub fn Series.meeting_for(self, slot: Instant) -> Meeting? {
     result == Meeting { title: @title, start: slot, minutes: @minutes }
   }
 
+  claim if @schedule.has(slot) and @exceptions.get(slot) is some(:changed(meeting)) {
+    result == meeting
+  }
+
+  claim if not @schedule.has(slot) or @is_canceled(slot) { result is none }
+
   if not @schedule.has(slot) { return none }
   match @exceptions.get(slot) {
     none => Meeting { title: @title, start: slot, minutes: @minutes }

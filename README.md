@@ -75,10 +75,14 @@ These hold for every series in memory:
 - Keeping a held change makes a series with that meeting and no other. Keeping a cancellation makes none.
 - Exceptions that are numbered for saving come back on the same meetings, and exception n is that of the nth occurrence.
 
+These hold for the file:
+- Every calendar reads back from the bytes that are written for it.
+- A file whose signature or checksum is wrong is refused.
+
 ## What's only tested
 - That a pattern gives the days that its words say, and that individual meetings are written only where no monthly pattern fits. Examples and searches check these.
 - The command line, what's printed, and that each command makes the right edit. Generated runs of edits are compared with a plain model.
-- The file's bytes, and that a damaged file is refused. Its checksum and its numbers are checked on every read.
+- That damage to a file shows in its checksum.
 - That a calendar which an earlier version saved still has the same meetings. One is kept in src/golden.
 - That a crash, a power loss or a failing disk leaves the old calendar or the new one, and that commands which run at once take turns.
 - Size: a daily series of 10,000 years goes through every command.

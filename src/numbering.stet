@@ -62,13 +62,17 @@ pub fn place_exceptions(slots: Slots, numbered: Numbered) -> Map<Instant, Except
   exceptions
 }
 
-pub spec fn is_sound(numbered: Numbered, slots: Slots) -> Bool {
+pub spec fn is_sound(numbered: Numbered, slots: [Instant]) -> Bool {
   (every number, _ in numbered.by_number { 1 <= number <= slots.size })
     and (every slot, _ in numbered.held { not slots.has(slot) })
 }
 
 // Whether the nth slot's exception is number n, and every other exception is held.
-pub spec fn records(numbered: Numbered, slots: Slots, exceptions: Map<Instant, Exception>) -> Bool {
+pub spec fn records(
+  numbered: Numbered,
+  slots: [Instant],
+  exceptions: Map<Instant, Exception>,
+) -> Bool {
   (every i in 0..slots.size { numbered.by_number.get(i + 1) == exceptions.get(slots[i]) })
     and (every slot: Instant {
       slots.has(slot) or numbered.held.get(slot) == exceptions.get(slot)

@@ -114,9 +114,12 @@ fn is_listed(listed: RisingDays, day: Day) -> Bool {
 // Lists the days that have a meeting.
 pub fn Pattern.days(self) -> RisingDays {
   claim every day: Day { result.has(day) == @falls_on(day) }
+  claim result == @days_before(@until + 1)
 
   var found = List<Day>()
   for day in @from..@until + 1 {
+    invariant found == @days_before(day)
+
     if @falls_on(day) { found.push(day) }
   }
 
@@ -163,4 +166,13 @@ pub spec fn Repeat.names(self, day: Day) -> Bool {
 // Whether one of its dates is within two days of either end of the years 0001 to 9998.
 pub spec fn Pattern.is_near_the_limits(self) -> Bool {
   any day in [@anchor, @from, @until] { Day.of(day - 2) is none or Day.of(day + 2) is none }
+}
+
+// Lists the days before `end` that have a meeting.
+pub spec fn Pattern.days_before(self, end: Int) -> [Day] {
+  decreases end - @from
+
+  if end <= @from { return [] }
+  earlier = @days_before(end - 1)
+  if end - 1 <= @until and @falls_on(end - 1) { earlier + [end - 1] } else { earlier }
 }

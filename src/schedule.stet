@@ -24,6 +24,7 @@ pub fn Schedule.has(self, slot: Instant) -> Bool {
 
 pub fn Schedule.slots(self) -> Slots {
   claim every slot: Instant { result.has(slot) == @has(slot) }
+  claim result == @slots_in_order()
 
   @pattern.days().map(day => @slot_on(day))
 }
@@ -52,4 +53,9 @@ pub spec fn Schedule.is_in_range_at(self, offset: Offset) -> Bool {
   every day in [@pattern.anchor, @pattern.from, @pattern.until] {
     Day.of(clock.local_day(@slot_on(day), offset)) is not none
   }
+}
+
+// What `slots` returns, for claims that can't suppose that it has the memory to return.
+pub spec fn Schedule.slots_in_order(self) -> [Instant] {
+  @pattern.days_before(@pattern.until + 1).map(day => @slot_on(day))
 }

@@ -77,7 +77,8 @@ These hold for every series in memory:
 
 These hold for the file:
 - Every calendar reads back from the bytes that are written for it.
-- A file whose signature or checksum is wrong is refused.
+- A file whose signature or checksum is wrong is refused, and never written over.
+- What an edit saves is the calendar that it read, with that command carried out and the rules above kept. A refused edit saves nothing, and nothing else writes a file.
 
 ## What's only tested
 - That a pattern gives the days that its words say, and that individual meetings are written only where no monthly pattern fits. Examples and searches check these.

@@ -16,18 +16,7 @@ pub fn run(edit calendar: List<Series>, command: Command) -> Outcome {
   claim succeeds == effects.is_allowed(command, old calendar)
   claim if succeeds { effects.is_carried_out(command, old calendar, calendar) }
   claim if fails or command is :show | :list(_) | :held { identical(calendar, old calendar) }
-  claim rules.touches_only(rules.target_of(command), old calendar, calendar)
-  claim if command is :split(_, _) | :restate(_, _) {
-    rules.have_same_meetings(old calendar, calendar)
-      and rules.have_same_exceptions(old calendar, calendar)
-  }
-
-  // A canceled meeting comes back neither in its own series nor in a part that's split from it.
-  claim every i in 0..(old calendar).size { rules.revives_nothing((old calendar)[i], calendar[i]) }
-  claim if succeeds and command is :split(id, _) {
-    rules.revives_nothing((old calendar)[id - 1], calendar[(old calendar).size])
-  }
-
+  claim if succeeds { rules.are_kept(command, old calendar, calendar) }
   claim if succeeds {
     (result.undecided_count > 0) == rules.needs_a_decision(calendar)
   }

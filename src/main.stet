@@ -7,17 +7,30 @@ import system
 import ./arguments { Arguments, Command }
 import ./calendar_file { Unreadable }
 import ./commands { Outcome }
+import ./effects
+import ./rules
 import ./series { Refusal, Series }
 
+// Nothing writes a file but `update`.
+claim never uses files except [files.read, update]
+
+// This saves nothing, so it mustn't be given an edit.
 fn view(path: Path, command: Command) -> Outcome {
+  proved require command is :show | :list(_) | :held
+
   var calendar = calendar_file.decode(io.read(path))
   commands.run(edit calendar, command)
 }
 
 // Edits of one calendar take turns, and each replaces the whole file or leaves it alone.
 fn update(path: Path, command: Command) -> Outcome {
+  claim never uses files except [io.update]
+  claim io.update.calls.size == 1
+
   var outcome: Outcome? = none
   io.update(path, contents => {
+    claim if succeeds { is_fit_to_save(result, contents, command) }
+
     var calendar = match contents {
       some(file) => calendar_file.decode(file)
       none if command is :add(_, _) => List<Series>()
@@ -29,6 +42,24 @@ fn update(path: Path, command: Command) -> Outcome {
   })
 
   outcome else panic("an update that succeeds has run the command")
+}
+
+// Whether the bytes hold the calendar that was read, after the command. Only `add` makes a new one.
+spec fn is_fit_to_save(saved: [u8], contents: [u8]?, command: Command) -> Bool {
+  match contents {
+    some(file) => calendar_file.is_sealed(file)
+      and calendar_file.decode(file) returns before
+      and is_saved_after(saved, before, command)
+    none => command is :add(_, _) and is_saved_after(saved, [], command)
+  }
+}
+
+spec fn is_saved_after(saved: [u8], before: [Series], command: Command) -> Bool {
+  effects.is_allowed(command, before) and any after: List<Series> {
+    calendar_file.holds(saved, after)
+      and effects.is_carried_out(command, before, after)
+      and rules.are_kept(command, before, after)
+  }
 }
 
 fn report_error(exit_code: u8, message: Str) -> u8 {

@@ -3,6 +3,21 @@ import ./arguments { Command }
 import ./clock { Instant }
 import ./series { Exception, Meeting, Series }
 
+pub spec fn are_kept(command: Command, before: [Series], after: [Series]) -> Bool {
+  if not touches_only(target_of(command), before, after) { return false }
+  if command is :split(_, _) | :restate(_, _) {
+    if not (have_same_meetings(before, after) and have_same_exceptions(before, after)) {
+      return false
+    }
+  }
+
+  // A canceled meeting comes back neither in its own series nor in a part that's split from it.
+  (every i in 0..before.size { revives_nothing(before[i], after[i]) })
+    and if command is :split(id, _) {
+      1 <= id <= before.size < after.size and revives_nothing(before[id - 1], after[before.size])
+    }
+}
+
 // Returns the number of the series that a command edits.
 pub spec fn target_of(command: Command) -> Int? {
   match command {

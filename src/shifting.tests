@@ -27,6 +27,12 @@ test "a monthly pattern stays monthly where one gives the same dates" {
   expect shifted_text(pattern_of("month on day 31", "2027-07-31"), 1) == "every 2 months on day 1"
 }
 
+test "it keeps its interval, even where a longer one gives the same dates" {
+  expect shifted_text(pattern_of("month on day 30", "2027-03-31"), 1) == "every month on day 31"
+  expect shifted_text(pattern_of("3 months on day 15", "2027-03-31"), -1)
+    == "every 3 months on day 14"
+}
+
 test "otherwise it becomes individual meetings up to its end" {
   // June 2027 begins on a Tuesday, so the day before its second Tuesday is its first Monday.
   expect shifted_text(pattern_of("month on the 2nd Tue"), -1) == "24 individual meetings"

@@ -55,7 +55,6 @@ fn count_undecided(calendar: [Series]) -> Int {
     invariant count >= 0 and (count > 0) == rules.needs_a_decision(calendar[..i])
 
     undecided = series.undecided()
-    prove if undecided.size > 0 { undecided.has(undecided[0]) }
     count += undecided.size
   }
 

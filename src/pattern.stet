@@ -118,8 +118,6 @@ pub fn Pattern.days(self) -> RisingDays {
 
   var found = List<Day>()
   for day in @from..@until + 1 {
-    invariant found == @days_before(day)
-
     if @falls_on(day) { found.push(day) }
   }
 

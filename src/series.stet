@@ -208,6 +208,13 @@ pub fn Series.restate(edit self, offset: Offset) {
   claim if succeeds { @schedule.offset == offset }
   claim every slot: Instant { agree_on(slot, old self, self) }
 
+  // An occurrence is a slot, and every slot is kept. This step keeps the proof quick.
+  prove any slot: Instant { @schedule.has(slot) } by {
+    prove every day: Day {
+      if @schedule.pattern.falls_on(day) { @schedule.has(@schedule.slot_on(day)) }
+    }
+  }
+
   @schedule = @schedule.restated(offset) else fail Refusal.out_of_range
 }
 

@@ -5,6 +5,7 @@
 - **Is the time of day part of a pattern?** Taken as no: a pattern chooses days, and a series keeps its time. One meeting can be moved to any time.
 - **Can a series have no end?** Taken as no, since individual meetings are written "up to the series' end".
 - **Are individual meetings separate entries?** Taken as no: each is written with its own date, but they stay under their series' number, with their exceptions.
+- **May another meeting take a canceled one's time?** Taken as yes. A cancellation binds its series and the parts split from it. Someone can still move another meeting to that time, add a series there, or give a kept meeting's new series a pattern that reaches it.
 
 ## Rules that must always hold
 1. Splitting a series leaves every meeting at the same instant. None is lost and none is doubled.
@@ -20,7 +21,7 @@
 - A month that lacks a pattern's day, such as the 31st or a fifth Friday, has no meeting.
 - Intervals are counted from the first meeting, and weeks begin on Monday. Restating moves the start of the week along with the meetings.
 - A new pattern with the same interval keeps to the same days, weeks or months in turn, unless `--from` is given. Individual meetings have no interval, so their new pattern starts afresh.
-- Every series has at least one occurrence, so an edit that would leave none is refused.
+- Every series has at least one occurrence, so an edit that would leave none is refused, and so is a file with such a series.
 - A meeting that has been moved belongs to its original day, both in a split and under a new pattern.
 - After a split, neither part's pattern can reach past the split's date into the other's time.
 - Restating uses any monthly pattern that gives exactly the shifted dates up to the series' end, and prefers one like the original. If the original's interval doesn't fit, it takes the longest that does. Individual meetings become monthly again when a later shift allows it.

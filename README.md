@@ -58,32 +58,32 @@ The exit code is 0 for success, 1 for an edit that's refused, 2 for a wrong comm
 A calendar file is the bytes `RASC`, a big-endian CRC-32 of the rest, and then the records of [src/calendar_file.stet](src/calendar_file.stet) in Stet's binary encoding.
 
 ## What's proved
-These hold for every command on every calendar in memory:
+Of every command, on every calendar:
 - A split or a restate leaves the whole calendar's meetings and exceptions as they were. None moves, is lost or is doubled.
-- Each command makes the edit that it names, on the meeting that it names, and is refused exactly when [src/effects.stet](src/effects.stet) says.
 - A command touches no series but the one that it names, and no series' number changes. One that's refused, or that only prints, changes nothing.
-- No command brings back a canceled meeting, in its series or in a part that's split from it.
+- A canceled meeting never comes back in its series, or in any part that splits have made of that series.
+- Each command makes its own edit, and is refused exactly when [src/effects.stet](src/effects.stet) says. Among those:
+  - Canceling, changing, keeping or dropping a meeting touches no other. A change alters only what its options name.
+  - A split is refused only if a part would have no occurrences. A restate is refused only if a pattern's first day, its last day or the day that its intervals count from would leave the years 0001 to 9998.
+  - A new pattern keeps every exception on its day. Each one that stops fitting needs a decision.
+  - Keeping a held change makes a series with that meeting and no other. Keeping a cancellation makes none.
 - The count of exceptions that need a decision is above zero exactly when there's one.
+- Every series has at least one occurrence, and each of its exceptions is for a meeting at the series' time of day.
 
-These hold for every series in memory:
-- It has at least one occurrence. A file with a series that has none is refused.
-- After a split, each meeting and each exception is in exactly one of the two parts, at the same instant. A split is refused only if a part would have no occurrences.
-- Restating leaves every meeting and exception at the same instant. It's refused only within two days of the ends of the years 0001 to 9998.
-- No edit of a series brings back a meeting that's canceled in it, or in a part that it was split from or that was split from it.
-- Canceling or changing a meeting touches no other.
-- A new pattern keeps every exception on its day. Each one that stops fitting is among those that need a decision.
-- Keeping a held change makes a series with that meeting and no other. Keeping a cancellation makes none.
-- Exceptions that are numbered for saving come back on the same meetings, and exception n is that of the nth occurrence.
-
-These hold for the file:
-- Every calendar reads back from the bytes that are written for it.
+Of the file:
+- Every calendar reads back from the bytes that are written for it. In them, exception n is that of the nth occurrence.
 - A file whose signature or checksum is wrong is refused, and never written over.
 - What an edit saves is the calendar that it read, with that command carried out and the rules above kept. A refused edit saves nothing, and nothing else writes a file.
 
+The proofs begin once the command line has been parsed, and end at the bytes that are handed to Stet's `io.update`. They're about runs that finish, so they don't rule out a panic or running out of memory.
+
+## What's checked on every read
+The checksum, that each exception's number has a meeting, that each series has an occurrence, and that its pattern and its exceptions fit its splits and its time of day. A file that fails is refused.
+
 ## What's only tested
-- That a pattern gives the days that its words say, and that individual meetings are written only where no monthly pattern fits. Examples and searches check these.
-- The command line, what's printed, and that each command makes the right edit. Generated runs of edits are compared with a plain model.
+- That a pattern gives the days that its words say, that a new one keeps to the same weeks or months, and that individual meetings are written only where no monthly pattern fits. Examples, searches and a plain model check these.
+- The command line, and all that's printed, including the reports of held exceptions. Generated runs of edits are compared with the model.
+- That a calendar which an earlier version saved still has the same meetings. One is kept in [src/golden](src/golden).
 - That damage to a file shows in its checksum.
-- That a calendar which an earlier version saved still has the same meetings. One is kept in src/golden.
 - That a crash, a power loss or a failing disk leaves the old calendar or the new one, and that commands which run at once take turns.
 - Size: a daily series of 10,000 years goes through every command.

@@ -182,6 +182,17 @@ pub fn Series.split_off(edit self, day: Day) -> Series {
   @bounds.closes = boundary
   @exceptions.retain((slot, _) => slot < boundary)
 
+  // Each part has one of the old days. These steps keep the proof quick.
+  prove every other in days {
+    if other < day {
+      @schedule.pattern.falls_on(other)
+    } else {
+      later.schedule.pattern.falls_on(other)
+    }
+  }
+
+  prove @schedule.pattern.has_meetings() and later.schedule.pattern.has_meetings()
+
   // The slots are shared out, and so are the exceptions. These steps keep the proof quick.
   prove every slot: Instant {
     @schedule.has(slot) == (slot < cut and (old @schedule).has(slot))
@@ -207,13 +218,6 @@ pub fn Series.restate(edit self, offset: Offset) {
   claim succeeds or (old @schedule).pattern.is_near_the_limits()
   claim if succeeds { @schedule.offset == offset }
   claim every slot: Instant { agree_on(slot, old self, self) }
-
-  // An occurrence is a slot, and every slot is kept. This step keeps the proof quick.
-  prove any slot: Instant { @schedule.has(slot) } by {
-    prove every day: Day {
-      if @schedule.pattern.falls_on(day) { @schedule.has(@schedule.slot_on(day)) }
-    }
-  }
 
   @schedule = @schedule.restated(offset) else fail Refusal.out_of_range
 }

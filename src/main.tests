@@ -225,6 +225,18 @@ test "keep and drop end the reports, and nothing comes back or is doubled" with 
   })
 }
 
+test "a kept meeting's series can't grow over a meeting that's canceled" with scenarios {
+  with_calls(() => {
+    _ = output_of("cancel 1 2027-01-26")
+    _ = output_of("change 1 2027-01-12 --minutes 90")
+    _ = output_of("repattern 1 --every 'week on Wed'", held: 2)
+    _ = output_of("keep 1 2027-01-12", held: 1)
+    outcome = run_command("cal repattern 2 --every 'week on Tue' --until 2027-02-28")
+    expect output_of("list --from 2027-01-26 --until 2027-01-26", held: 1) == ""
+    expect outcome.exit_code == 1
+  })
+}
+
 test "restate moves the dates and the exceptions, and no meeting" with scenarios {
   with_calls(() => {
     _ = output_of("cancel 1 2")

@@ -11,6 +11,13 @@ pub spec fn are_kept(command: Command, before: [Series], after: [Series]) -> Boo
     }
   }
 
+  if target_of(command) is some(id) and before.size < after.size {
+    if not (1 <= id <= before.size) { return false }
+    if not takes_only_what_is_given_up(before[id - 1], after[id - 1], after[before.size]) {
+      return false
+    }
+  }
+
   // A canceled meeting comes back neither in its own series nor in a part that's split from it.
   (every i in 0..before.size { revives_nothing(before[i], after[i]) })
     and if command is :split(id, _) {
@@ -56,6 +63,19 @@ pub spec fn have_same_exceptions(a: [Series], b: [Series]) -> Bool {
 pub spec fn revives_nothing(earlier: Series, later: Series) -> Bool {
   every slot: Instant {
     if earlier.rules_out(slot) { later.rules_out(slot) and later.meeting_for(slot) is none }
+  }
+}
+
+// Whether a series that's made from another could only ever meet at slots which the other has just
+// given up, or where one of its meetings was moved to. So no pattern can take it over a meeting
+// that the other has canceled, or cancels later.
+pub spec fn takes_only_what_is_given_up(was: Series, now: Series, made: Series) -> Bool {
+  every slot: Instant {
+    made.rules_out(slot)
+      or (now.rules_out(slot) and not was.rules_out(slot))
+      or any other: Instant {
+        was.exceptions.get(other) is some(:changed(moved)) and moved.start == slot
+      }
   }
 }
 

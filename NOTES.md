@@ -5,7 +5,8 @@
 - **Is the time of day part of a pattern?** Taken as no: a pattern chooses days, and a series keeps its time. One meeting can be moved to any time.
 - **Can a series have no end?** Taken as no, since individual meetings are written "up to the series' end".
 - **Are individual meetings separate entries?** Taken as no: each is written with its own date, but they stay under their series' number, with their exceptions.
-- **May another meeting take a canceled one's time?** Taken as yes. A cancellation binds its series and the parts split from it. Someone can still move another meeting to that time, add a series there, or give a kept meeting's new series a pattern that reaches it.
+- **May another meeting take a canceled one's time?** Taken as yes, if someone names that time: they can move another meeting there, or add a series there. The alternative is to refuse both, so that the time stays empty for good.
+- **What does canceling a moved meeting cancel?** Taken as the occurrence, on its original day. If Tuesday's call is moved to Wednesday and canceled, a later pattern with Wednesdays has a meeting at that time. The alternative is to cancel both days.
 
 ## Rules that must always hold
 1. Splitting a series leaves every meeting at the same instant. None is lost and none is doubled.
@@ -27,5 +28,6 @@
 - Restating uses any monthly pattern that gives exactly the shifted dates up to the series' end, and prefers one like the original. If the original's interval doesn't fit, it takes the longest that does. Individual meetings become monthly again when a later shift allows it.
 - A held exception applies again by itself if a later pattern has its day. So does a cancellation that was kept.
 - A held change isn't among the meetings that `list` prints. Once it's kept as its own series, its original day counts as canceled.
+- A kept meeting's series can't be given more days, since they could cover a canceled meeting. The meeting can still be changed, canceled or restated. A series that an earlier version kept has no such limit, as nothing in the file marks it.
 - While any exception needs a decision, every command that succeeds says so on standard error.
 - Only `add` makes a calendar that's missing. A title is one line that isn't blank.

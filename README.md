@@ -61,12 +61,12 @@ A calendar file is the bytes `RASC`, a big-endian CRC-32 of the rest, and then t
 Of every command, on every calendar:
 - A split or a restate leaves the whole calendar's meetings and exceptions as they were. None moves, is lost or is doubled.
 - A command touches no series but the one that it names, and no series' number changes. One that's refused, or that only prints, changes nothing.
-- A canceled meeting never comes back in its series, or in any part that splits have made of that series.
+- A canceled meeting never comes back in its series, and no pattern can bring it back in a series that a split or a keep has made from that one.
 - Each command makes its own edit, and is refused exactly when [src/effects.stet](src/effects.stet) says. Among those:
   - Canceling, changing, keeping or dropping a meeting touches no other. A change alters only what its options name.
   - A split is refused only if a part would have no occurrences. A restate is refused only if a pattern's first day, its last day or the day that its intervals count from would leave the years 0001 to 9998.
   - A new pattern keeps every exception on its day. Each one that stops fitting needs a decision.
-  - Keeping a held change makes a series with that meeting and no other. Keeping a cancellation makes none.
+  - Keeping a held change makes a series with that meeting, and no room for another. Keeping a cancellation makes none.
 - The count of exceptions that need a decision is above zero exactly when there's one.
 - Every series has at least one occurrence, and each of its exceptions is for a meeting at the series' time of day.
 
@@ -78,7 +78,7 @@ Of the file:
 The proofs begin once the command line has been parsed, and end at the bytes that are handed to Stet's `io.update`. They're about runs that finish, so they don't rule out a panic or running out of memory.
 
 ## What's checked on every read
-The checksum, that each exception's number has a meeting, that each series has an occurrence, and that its pattern and its exceptions fit its splits and its time of day. A file that fails is refused.
+The checksum, that each exception's number has a meeting, that each series has an occurrence, and that its pattern and its exceptions fit the limits that splits and keeps have set, and its time of day. A file that fails is refused.
 
 ## What's only tested
 - That a pattern gives the days that its words say, that a new one keeps to the same weeks or months, and that individual meetings are written only where no monthly pattern fits. Examples, searches and a plain model check these.

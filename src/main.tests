@@ -231,9 +231,13 @@ test "a kept meeting's series can't grow over a meeting that's canceled" with sc
     _ = output_of("change 1 2027-01-12 --minutes 90")
     _ = output_of("repattern 1 --every 'week on Wed'", held: 2)
     _ = output_of("keep 1 2027-01-12", held: 1)
-    outcome = run_command("cal repattern 2 --every 'week on Tue' --until 2027-02-28")
+    expect_error(1, "cal repattern 2 --every 'week on Tue' --until 2027-02-28", "a kept meeting")
+    expect_error(1, "cal repattern 2 --every day --from 2027-01-11", "a kept meeting")
     expect output_of("list --from 2027-01-26 --until 2027-01-26", held: 1) == ""
-    expect outcome.exit_code == 1
+
+    // The meeting itself can still be put on another clock, and moved.
+    _ = output_of("restate 2 -11:00", held: 1)
+    expect output_of("change 2 1 --on 2027-01-14", held: 1).contains("changed to Thu 2027-01-14")
   })
 }
 
@@ -472,6 +476,8 @@ fn decide(edit calendar: List<Plain>, id: Int, step: Step) -> (Text, Bool) {
         zone: series.zone,
         first: start,
         last: start,
+        earliest: start,
+        latest: start,
         minutes,
         title,
         instants: [start],

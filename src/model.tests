@@ -45,8 +45,8 @@ pub table Zone | text: Str | minutes: Int {
 pub data Call { start: Int, minutes: Int, title: Text }
 pub type Note = canceled | decided | changed(Call)
 
-// `first` and `last` are the series' time of day on its first and last days. Splits keep them from
-// going past `earliest` and `latest`. Individual meetings have no rhythm.
+// `first` and `last` are the series' time of day on its first and last days. A split or a keep
+// stops them from going past `earliest` and `latest`. Individual meetings have no rhythm.
 pub data Plain {
   zone: Zone,
   first: Int,

@@ -16,8 +16,8 @@ pub data Meeting { title: Title, start: Instant, minutes: Minutes }
 // stays in case its day comes back.
 pub type Exception = canceled | settled | changed(Meeting)
 
-// The stretch of time that splits have left to a series. Its slots never leave it, or else one
-// part could grow over a meeting that's canceled in the other.
+// The stretch of time that a split or a keep has left to a series. Its slots never leave it, or
+// else it could grow over a meeting that's canceled in another part of the original series.
 pub data Bounds { opens: Instant? = none, closes: Instant? = none }
 
 pub type Series {
@@ -53,7 +53,7 @@ pub table Refusal  | message: Str {
   no_such_meeting  | "the series has no such meeting"
   meeting_canceled | "that meeting is canceled, and a canceled meeting never comes back"
   empty_part       | "a split has to leave an occurrence on each side"
-  crosses_split    | "a pattern can't reach past the day on which its series was split"
+  out_of_bounds    | "a pattern can't reach past where its series was split, or past a kept meeting"
   not_held         | "no exception for that day is waiting for a decision"
   out_of_range     | "that needs a date outside the years 0001 to 9998"
 }
@@ -240,7 +240,7 @@ pub fn Series.repattern(edit self, pattern: Pattern) {
   }
 
   schedule = Schedule { ..@schedule, pattern }
-  if not @bounds.covers(schedule) { fail Refusal.crosses_split }
+  if not @bounds.covers(schedule) { fail Refusal.out_of_bounds }
 
   // A cancellation that fits again is reported afresh if it stops fitting.
   for slot, edit exception in @exceptions {
@@ -298,7 +298,12 @@ fn single_meeting(meeting: Meeting, offset: Offset) -> Series {
   pattern = Pattern { repeat: :individual([day]), anchor: day, from: day, until: day }
   prove pattern.falls_on(day)
   at = clock.local_time(meeting.start, offset)
-  Series(meeting.title, meeting.minutes, Schedule { pattern, at, offset })
+  Series {
+    title: meeting.title,
+    minutes: meeting.minutes,
+    schedule: Schedule { pattern, at, offset },
+    bounds: Bounds { opens: meeting.start, closes: meeting.start + 1 },
+  }
 }
 
 // Forgets a held change.
@@ -312,7 +317,7 @@ pub fn Series.drop(edit self, slot: Instant) {
   _ = @exceptions.swap_remove(slot)
 }
 
-// Whether the slot is canceled here, or has been split off.
+// Whether the slot is canceled here, or is outside the series' bounds.
 pub spec fn Series.rules_out(self, slot: Instant) -> Bool {
   @is_canceled(slot) or not @bounds.has(slot)
 }
@@ -324,11 +329,11 @@ pub spec fn Series.can_keep(self, slot: Instant) -> Bool {
   Day.of(clock.local_day(meeting.start, @schedule.offset)) is not none
 }
 
-// Whether the series has this meeting, and no other meeting or exception.
+// Whether the series has this meeting and no exception, and can never have another meeting.
 pub spec fn Series.is_just(self, meeting: Meeting) -> Bool {
   @exceptions.is_empty()
     and @meeting_for(meeting.start) == meeting
-    and every slot: Instant { slot == meeting.start or @meeting_for(slot) is none }
+    and every slot: Instant { slot == meeting.start or @knows_nothing_of(slot) }
 }
 
 pub spec fn Series.knows_nothing_of(self, slot: Instant) -> Bool {

@@ -361,6 +361,22 @@ test "a damaged calendar is never written over" with scenarios {
   })
 }
 
+// Runs a command whose reader has gone, as after `| head`, and returns its standard error.
+fn errors_with_output_lost(arguments: Str) -> Text {
+  process = scenarios.start_command(arguments)
+  process.close_output()
+  expect process.wait_for_exit(10s) == 3
+  process.stderr()
+}
+
+test "an exception that stops fitting is reported even if the output is lost" with scenarios {
+  with_calls(() => {
+    _ = output_of("cancel 1 4")
+    errors = errors_with_output_lost("cal repattern 1 --every 'week on Wed'")
+    expect errors.contains("1 exception held for a decision")
+  })
+}
+
 // A step's numbers are taken modulo the count of whatever they choose from.
 data Step { series: u8 = 0, choice: u8 = 0, by_date: Bool = false, action: Action }
 type Steps = List<Step> where it.size <= 16

@@ -66,7 +66,19 @@ fn report_error(exit_code: u8, message: Str) -> u8 {
   io.report(exit_code, "splitter: {system.unquoted_line(message)}")
 }
 
+fn report_undecided(count: Int) {
+  claim if count > 0 { io.print_error called }
+
+  if count > 0 {
+    io.print_error("splitter: {count.with_noun("exception")} held for a decision")
+  }
+}
+
 fn main() -> u8 {
+  // Whatever else goes wrong, a command that was carried out says what needs a decision.
+  claim after view(_, _) returned done { report_undecided(done.undecided_count) called }
+  claim after update(_, _) returned done { report_undecided(done.undecided_count) called }
+
   given = cli.read<Arguments>("splitter", reject_repeats: true) catch e { return cli.report(e) }
   path = given.calendar.path()
   only_reads = given.command is :show | :list(_) | :held
@@ -86,9 +98,6 @@ fn main() -> u8 {
     return report_error(3, "the command was carried out, but its output is incomplete: {e}")
   }
 
-  if outcome.undecided_count > 0 {
-    io.print_error("splitter: {outcome.undecided_count.with_noun("exception")} held for a decision")
-  }
-
+  report_undecided(outcome.undecided_count)
   0
 }

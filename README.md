@@ -67,7 +67,7 @@ Of every command, on every calendar:
   - A split is refused only if a part would have no occurrences. A restate is refused only if a pattern's first day, its last day or the day that its intervals count from would leave the years 0001 to 9998.
   - A new pattern keeps every exception on its day. Each one that stops fitting needs a decision.
   - Keeping a held change makes a series with that meeting, and no room for another. Keeping a cancellation makes none.
-- The count of exceptions that need a decision is above zero exactly when there's one.
+- The count of exceptions that need a decision is above zero exactly when there's one. If it is, a command that's carried out writes a reminder to standard error, even when its output is lost.
 - Every series has at least one occurrence, and each of its exceptions is for a meeting at the series' time of day.
 
 Of the file:
@@ -75,14 +75,14 @@ Of the file:
 - A file whose signature or checksum is wrong is refused, and never written over.
 - What an edit saves is the calendar that it read, with that command carried out and the rules above kept. A refused edit saves nothing, and nothing else writes a file.
 
-The proofs begin once the command line has been parsed, and end at the bytes that are handed to Stet's `io.update`. They're about runs that finish, so they don't rule out a panic or running out of memory.
+The proofs begin once the command line has been parsed, and end at the bytes that are handed to Stet's `io.update`, and at the call that prints the reminder. They're about runs that finish, so they don't rule out a panic or running out of memory.
 
 ## What's checked on every read
 The checksum, that each exception's number has a meeting, that each series has an occurrence, and that its pattern and its exceptions fit the limits that splits and keeps have set, and its time of day. A file that fails is refused.
 
 ## What's only tested
 - That a pattern gives the days that its words say, that a new one keeps to the same weeks or months, and that individual meetings are written only where no monthly pattern fits. Examples, searches and a plain model check these.
-- The command line, and all that's printed, including the reports of held exceptions. Generated runs of edits are compared with the model.
+- The command line, and all that's printed, including the words of the reports of held exceptions. Generated runs of edits are compared with the model.
 - That a calendar which an earlier version saved still has the same meetings. One is kept in [src/golden](src/golden).
 - That damage to a file shows in its checksum.
 - That a crash, a power loss or a failing disk leaves the old calendar or the new one, and that commands which run at once take turns.

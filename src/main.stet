@@ -94,10 +94,11 @@ fn main() -> u8 {
     }
   }
 
+  var exit_code: u8 = 0
   io.write_stdout(outcome.text) catch e {
-    return report_error(3, "the command was carried out, but its output is incomplete: {e}")
+    exit_code = report_error(3, "the command was carried out, but its output is incomplete: {e}")
   }
 
   report_undecided(outcome.undecided_count)
-  0
+  exit_code
 }

@@ -293,6 +293,18 @@ test "an edit that needs a date outside the allowed years is refused" with scena
   })
 }
 
+test "a cancellation that's held in the year 9999 can be kept" with scenarios {
+  with_calls(() => {
+    _ = output_of(
+      "add Eve --from 9998-12-30 --until 9998-12-31 --every day --at 09:00 --offset -11:00"
+    )
+    _ = output_of("cancel 2 2")
+    _ = output_of("repattern 2 --every day --until 9998-12-30", held: 1)
+    expect output_of("restate 2 +13:00", held: 1).contains("held: Fri 9999-01-01 canceled")
+    _ = output_of("keep 2 9999-01-01")
+  })
+}
+
 // The first version of the program saved this calendar, and printed these two texts from it. It has
 // every kind of pattern, weekday and exception, both parts of a split, and days before 1970. The
 // office has files like it, so never make it again. If the layout changes, add another beside it.

@@ -305,6 +305,24 @@ test "a cancellation that's held in the year 9999 can be kept" with scenarios {
   })
 }
 
+test "whatever is held can be decided by the date that's printed for it" with scenarios {
+  (from, until, kept, lost) = each(
+    ("0001-01-01", "0001-01-03", "--from 0001-01-03", 1),
+    ("2027-01-01", "2027-01-03", "--from 2027-01-03", 1),
+    ("9998-12-29", "9998-12-31", "--until 9998-12-29", 3),
+  )
+  (edit_it, decide_it) = each(("cancel 1 {lost}", "keep"), ("change 1 {lost} --title B", "drop"))
+  clock = "--at {each("00:00", "23:59")} --offset {each("-23:59", "+00:00", "+23:59")}"
+  scenarios.run(main, autostart: false, () => {
+    _ = output_of("add A --from {from} --until {until} --every day {clock}")
+    _ = output_of(edit_it)
+    _ = output_of("repattern 1 --every day {kept}", held: 1)
+    _ = output_of("restate 1 {each("-23:59", "+00:00", "+23:59")}", held: 1)
+    date = output_of("held", held: 1).words().list()[3]
+    _ = output_of("{decide_it} 1 {date}")
+  })
+}
+
 // The first version of the program saved this calendar, and printed these two texts from it. It has
 // every kind of pattern, weekday and exception, both parts of a split, and days before 1970. The
 // office has files like it, so never make it again. If the layout changes, add another beside it.

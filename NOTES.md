@@ -17,7 +17,7 @@
 6. A command that's refused or interrupted never leaves a calendar half changed, and a damaged calendar is never written over.
 
 ## Other rules
-- Dates are in the years 0001 to 9998, times are whole minutes, and offsets are from -23:59 to +23:59.
+- Dates are in the years 0001 to 9998, times are whole minutes, and offsets are from -23:59 to +23:59. A restate can carry a held exception up to two days outside those years, and `keep` and `drop` take that date. A held change whose new date is outside them can be dropped, but not kept on that clock.
 - Series are numbered in the order that they're made, and a number never changes. A canceled meeting still counts as an occurrence.
 - A month that lacks a pattern's day, such as the 31st or a fifth Friday, has no meeting.
 - Intervals are counted from the first meeting, and weeks begin on Monday. Restating moves the start of the week along with the meetings.

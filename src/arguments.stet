@@ -1,5 +1,6 @@
 // The command line. The comments beside its cases and fields are the text of --help.
 import cli
+import time
 import ./clock { Offset, TimeOfDay }
 import ./days { Day }
 import ./pattern { Repeat }
@@ -21,8 +22,8 @@ pub type Command =
   | repattern(series: Int, Repattern)  // change the days on which a series meets
   | held  // print the exceptions that no longer fit, and need a decision
   // accept a held exception, so a change becomes its own series
-  | keep(series: Int, date: DayArgument)
-  | drop(series: Int, date: DayArgument)  // forget a held change
+  | keep(series: Int, date: HeldDayArgument)
+  | drop(series: Int, date: HeldDayArgument)  // forget a held change
 
 pub data Add {
   from: DayArgument,       // the first day that may have a meeting
@@ -79,6 +80,9 @@ pub data TimeArgument { time: TimeOfDay }
 pub data OffsetArgument { offset: Offset }
 pub data RepeatArgument { repeat: Repeat }
 
+// This is wider than a Day, since a restate can carry a held exception into the year 0000 or 9999.
+pub data HeldDayArgument { day: time.DayNumber }
+
 // A date here is the one that the pattern gives, even if the meeting has been moved.
 pub type MeetingArgument = number(Int) | day(Day)
 
@@ -86,6 +90,12 @@ pub DayArgument is Shown, FromText {
   misfit = "has to be a date such as 2027-03-01, in the years 0001 to 9998"
   fn text(self) -> Text { "{days.date_of(@day)}" }
   fn read(text: Str) -> DayArgument? { DayArgument { day: try words.parse_day(text) } }
+}
+
+pub HeldDayArgument is Shown, FromText {
+  misfit = "has to be a date such as 2027-03-01"
+  fn text(self) -> Text { "{time.Date.from_day_number(@day)}" }
+  fn read(text: Str) -> HeldDayArgument? { HeldDayArgument { day: try words.parse_any_day(text) } }
 }
 
 pub TimeArgument is Shown, FromText {

@@ -1,5 +1,5 @@
 // Carries out a command on a calendar in memory. A series' number is its position, from 1.
-import ./arguments { Add, Change, Command, MeetingArgument, Repattern }
+import ./arguments { Add, Change, Command, HeldDayArgument, MeetingArgument, Repattern }
 import ./clock { Instant, Offset }
 import ./days { Day }
 import ./effects
@@ -36,12 +36,9 @@ pub fn run(edit calendar: List<Series>, command: Command) -> Outcome {
     :repattern(id, options) =>
       edit_series(edit calendar, id, (edit series) => repattern(edit series, options))
     :held => report.held_text(calendar)
-    :keep(id, date) => keep(edit calendar, id, date.day)
-    :drop(id, date) => edit_series(
-      edit calendar,
-      id,
-      (edit series) => series.drop(series.schedule.slot_on(date.day)),
-    )
+    :keep(id, date) => keep(edit calendar, id, date)
+    :drop(id, date) =>
+      edit_series(edit calendar, id, (edit series) => series.drop(held_slot_for(series, date)))
   }
 
   Outcome { text, undecided_count: count_undecided(calendar) }
@@ -100,9 +97,9 @@ fn repattern(edit series: Series, options: Repattern) {
   series.repattern(pattern)
 }
 
-fn keep(edit calendar: List<Series>, id: Int, day: Day) -> Text {
+fn keep(edit calendar: List<Series>, id: Int, date: HeldDayArgument) -> Text {
   edit series = calendar[index_of(calendar, id)]
-  kept = series.keep(series.schedule.slot_on(day))
+  kept = series.keep(held_slot_for(series, date))
   var text = report.series_text(id, series)
   if kept is some(single) { text.add(append(edit calendar, single)) }
   text
@@ -139,6 +136,10 @@ fn day_for(series: Series, meeting: MeetingArgument) -> Day {
 
 fn slot_for(series: Series, meeting: MeetingArgument) -> Instant {
   series.schedule.slot_on(day_for(series, meeting))
+}
+
+fn held_slot_for(series: Series, date: HeldDayArgument) -> Instant {
+  series.schedule.held_slot_on(date.day) else fail Refusal.not_held
 }
 
 // Whatever the options leave out stays as it is now, including earlier changes.

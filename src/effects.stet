@@ -28,9 +28,10 @@ spec fn is_allowed_on(command: Command, series: Series) -> Bool {
     :restate(_, argument) => schedule.is_in_range_at(argument.offset)
     :repattern(_, options) => next_pattern(options, schedule.pattern) is some(pattern)
       and series.bounds.covers(Schedule { ..schedule, pattern })
-    :keep(_, date) => series.can_keep(schedule.slot_on(date.day))
-    :drop(_, date) => series.is_undecided(schedule.slot_on(date.day))
-      and not series.is_canceled(schedule.slot_on(date.day))
+    :keep(_, date) => schedule.held_slot_on(date.day) is some(slot) and series.can_keep(slot)
+    :drop(_, date) => schedule.held_slot_on(date.day) is some(slot)
+      and series.is_undecided(slot)
+      and not series.is_canceled(slot)
   }
 }
 
@@ -75,9 +76,11 @@ spec fn is_edited(command: Command, was: Series, now: Series, added: Series?) ->
     :repattern(_, options) => next_pattern(options, schedule.pattern) is some(pattern)
       and now.schedule == Schedule { ..schedule, pattern }
       and every slot: Instant { keeps_exception(slot, was, now) }
-    :keep(_, date) => is_kept(schedule.slot_on(date.day), was, now, added)
-    :drop(_, date) => not now.exceptions.has(schedule.slot_on(date.day))
-      and differs_only_at(schedule.slot_on(date.day), was, now)
+    :keep(_, date) =>
+      schedule.held_slot_on(date.day) is some(slot) and is_kept(slot, was, now, added)
+    :drop(_, date) => schedule.held_slot_on(date.day) is some(slot)
+      and not now.exceptions.has(slot)
+      and differs_only_at(slot, was, now)
   }
 }
 

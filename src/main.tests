@@ -301,6 +301,7 @@ test "a cancellation that's held in the year 9999 can be kept" with scenarios {
     _ = output_of("cancel 2 2")
     _ = output_of("repattern 2 --every day --until 9998-12-30", held: 1)
     expect output_of("restate 2 +13:00", held: 1).contains("held: Fri 9999-01-01 canceled")
+    expect_error(1, "cal keep 2 9999-12-31", "waiting for a decision")
     _ = output_of("keep 2 9999-01-01")
   })
 }

@@ -1,5 +1,6 @@
 // A schedule puts a pattern's days on a clock. Each instant that it gives is a *slot*: the time
 // that a meeting has unless an exception says otherwise.
+import time
 import ./clock { Instant, Offset, TimeOfDay }
 import ./days { Day }
 import ./pattern { Pattern }
@@ -12,6 +13,16 @@ pub type Slots = List<Instant> where every i in 1..it.size { it[i - 1] < it[i] }
 
 // Returns the slot that a meeting on this day would have.
 pub fn Schedule.slot_on(self, day: Day) -> Instant { clock.instant(day, @at, @offset) }
+
+// The same for any day that a held exception may be on. Returns none if no Instant is that far out.
+pub fn Schedule.held_slot_on(self, day: time.DayNumber) -> Instant? {
+  claim every slot: Instant {
+    (result == slot)
+      == (clock.local_day(slot, @offset) == day and clock.local_time(slot, @offset) == @at)
+  }
+
+  Instant.of(day * clock.minutes_per_day + @at - @offset)
+}
 
 pub fn Schedule.has(self, slot: Instant) -> Bool {
   claim result == any day: Day {

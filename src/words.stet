@@ -6,7 +6,9 @@ import ./pattern { DayOfMonth, Interval, MonthDay, Repeat }
 
 const ordinals: [Str; 5] = ["1st", "2nd", "3rd", "4th", "5th"]
 
-pub fn parse_day(text: Str) -> Day? { Day.of((try time.Date.parse(text)).day_number()) }
+pub fn parse_any_day(text: Str) -> time.DayNumber? { (try time.Date.parse(text)).day_number() }
+
+pub fn parse_day(text: Str) -> Day? { Day.of(try parse_any_day(text)) }
 
 pub fn day_text(day: time.DayNumber) -> Text {
   "{Weekday.of(day).label} {time.Date.from_day_number(day)}"

@@ -293,6 +293,17 @@ test "an edit that needs a date outside the allowed years is refused" with scena
   })
 }
 
+test "a late part of a series that began in the year 0001 can be restated" with scenarios {
+  phrase = each("day", "3 days", "2 weeks on Mon,Tue", "month on day 1", "month on the 1st Mon")
+  scenarios.run(main, autostart: false, () => {
+    _ = output_of("add A --from 0001-01-01 --until 0003-12-31 --every '{phrase}' {in_apia}")
+    _ = output_of("split 1 0003-01-10")
+    meetings = meetings_in_utc()
+    _ = output_of("restate 2 {each("-11:00", "-23:59")}")
+    expect meetings_in_utc() == meetings
+  })
+}
+
 test "a cancellation that's held in the year 9999 can be kept" with scenarios {
   with_calls(() => {
     _ = output_of(

@@ -161,9 +161,9 @@ pub spec fn Repeat.names(self, day: Day) -> Bool {
   }
 }
 
-// Whether one of its dates is within two days of either end of the years 0001 to 9998.
+// Whether its first or last day is within two days of either end of the years 0001 to 9998.
 pub spec fn Pattern.is_near_the_limits(self) -> Bool {
-  any day in [@anchor, @from, @until] { Day.of(day - 2) is none or Day.of(day + 2) is none }
+  any day in [@from, @until] { Day.of(day - 2) is none or Day.of(day + 2) is none }
 }
 
 // Lists the days before `end` that have a meeting.

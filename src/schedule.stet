@@ -59,9 +59,9 @@ pub fn Schedule.restated(self, offset: Offset) -> Schedule? {
   Schedule { pattern, at: minutes.floor_mod(clock.minutes_per_day), offset }
 }
 
-// Whether each of the pattern's own dates is still in the years 0001 to 9998 on another clock.
+// Whether the pattern's first and last days are still in the years 0001 to 9998 on another clock.
 pub spec fn Schedule.is_in_range_at(self, offset: Offset) -> Bool {
-  every day in [@pattern.anchor, @pattern.from, @pattern.until] {
+  every day in [@pattern.from, @pattern.until] {
     Day.of(clock.local_day(@slot_on(day), offset)) is not none
   }
 }

@@ -5,10 +5,10 @@ import ./pattern { Interval, MonthDay, Pattern, Repeat, RisingDays }
 // The most that two clocks' dates can differ by.
 pub type Shift = Int where -2 <= it <= 2
 
-// Returns none if one of the pattern's dates would leave the range of a Day.
+// Returns none if the pattern's first or last day would leave the range of a Day.
 pub fn shifted(pattern: Pattern, shift: Shift) -> Pattern? {
   claim (result is not none)
-    == [pattern.anchor, pattern.from, pattern.until].all(day => Day.of(day + shift) is not none)
+    == [pattern.from, pattern.until].all(day => Day.of(day + shift) is not none)
   claim if result is some(moved) {
     moved.from == pattern.from + shift and moved.until == pattern.until + shift
   }

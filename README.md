@@ -64,7 +64,7 @@ Of every command, on every calendar:
 - A canceled meeting never comes back in its series, and no pattern can bring it back in a series that a split or a keep has made from that one.
 - Each command makes its own edit, and is refused exactly when [src/effects.stet](src/effects.stet) says. Among those:
   - Canceling, changing, keeping or dropping a meeting touches no other. A change alters only what its options name.
-  - A split is refused only if a part would have no occurrences. A restate is refused only if a pattern's first day, its last day or the day that its intervals count from would leave the years 0001 to 9998.
+  - A split is refused only if a part would have no occurrences. A restate is refused only if the series' first or last day would leave the years 0001 to 9998.
   - A new pattern keeps every exception on its day. Each one that stops fitting needs a decision.
   - Keeping a held change makes a series with that meeting, and no room for another. Keeping a cancellation makes none.
 - The count of exceptions that need a decision is above zero exactly when there's one. If it is, a command that's carried out writes a reminder to standard error, even when its output is lost.

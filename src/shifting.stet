@@ -20,25 +20,36 @@ pub fn shifted(pattern: Pattern, shift: Shift) -> Pattern? {
   }
 
   if shift == 0 { return pattern }
-  anchor = try Day.of(pattern.anchor + shift)
   from = try Day.of(pattern.from + shift)
   until = try Day.of(pattern.until + shift)
   match pattern.repeat {
-    :daily(interval) => Pattern { repeat: :daily(interval), anchor, from, until }
-
-    // The anchor moves too, so a Monday that becomes a Sunday stays in the same round of meetings.
-    :weekly(interval, weekdays) => Pattern {
-      repeat: :weekly(interval, weekdays.map(weekday => weekday.plus(shift))),
+    :daily(interval) if shifted_anchor(pattern.anchor, shift, interval) is some(anchor) => Pattern {
+      repeat: :daily(interval),
       anchor,
       from,
       until,
     }
-    :monthly(_, _) | :individual(_) => {
+
+    // The anchor moves too, so a Monday that becomes a Sunday stays in the same round of meetings.
+    :weekly(interval, weekdays)
+      if shifted_anchor(pattern.anchor, shift, 7 * i128(interval)) is some(anchor) => Pattern {
+        repeat: :weekly(interval, weekdays.map(weekday => weekday.plus(shift))),
+        anchor,
+        from,
+        until,
+      }
+    else => {
       wanted: RisingDays = pattern.days().map(day => day + shift)
-      individual = Pattern { repeat: :individual(wanted), anchor, from, until }
+      individual = Pattern { repeat: :individual(wanted), anchor: from, from, until }
       as_monthly(individual, wanted, pattern.repeat) else individual
     }
   }
+}
+
+// An anchor that would leave the range of a Day goes back into it by whole rounds, which keeps the
+// rhythm. Returns none only if a round lasts thousands of years.
+fn shifted_anchor(anchor: Day, shift: Shift, days_per_round: i128) -> Day? {
+  Day.of(anchor + shift) else Day.of(anchor + shift - shift * days_per_round)
 }
 
 // Returns a monthly pattern that gives exactly the wanted days, if there is one.

@@ -69,6 +69,19 @@ test "meetings are individual only if no monthly pattern at all gives them" {
   }
 }
 
+test "a pattern keeps its rhythm where its anchor can't shift" {
+  phrase = each("day", "3 days", "2 weeks on Mon,Tue", "3 months on day 15")
+  (anchor, shift): (Str, Shift) = each(("0001-01-01", -1), ("0001-01-01", -2), ("9998-12-31", 2))
+  pattern = Pattern { ..pattern_of(phrase), anchor: day(anchor) }
+  expect shifted_text(pattern, shift) == shifted_text(pattern_of(phrase), shift)
+}
+
+test "one whose rounds are too long for that becomes individual meetings" {
+  repeat = Repeat.weekly(Int.max_value(), [:wed, :thu])
+  pattern = Pattern.starting(repeat, day("0001-01-03"), day("2027-01-01")) else panic("no meetings")
+  expect shifted_text(pattern, -1) == "2 individual meetings"
+}
+
 test "a pattern can't shift out of the years that are allowed" {
   expect shifted_text(pattern_of("day", "9998-12-31"), 1) == "none"
 }

@@ -63,7 +63,8 @@ Of every command, on every calendar:
 - A command touches no series but the one that it names, and no series' number changes. One that's refused, or that only prints, changes nothing.
 - A canceled meeting never comes back in its series, and no pattern can bring it back in a series that a split or a keep has made from that one.
 - Each command makes its own edit, and is refused exactly when [src/effects.stet](src/effects.stet) says. Among those:
-  - Canceling, changing, keeping or dropping a meeting touches no other. A change alters only what its options name.
+  - Canceling, changing, keeping or dropping a meeting touches no other. A change alters only what its options name. None of them alters the series' pattern or clock.
+  - Both parts of a split keep the series' title, length and clock. Only a split or a keep limits how far a later pattern may reach.
   - A split is refused only if a part would have no occurrences. A restate is refused only if the series' first or last day would leave the years 0001 to 9998.
   - A new pattern keeps every exception on its day. Each one that stops fitting needs a decision.
   - Keeping a held change makes a series with that meeting, and no room for another. Keeping a cancellation makes none.

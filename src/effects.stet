@@ -5,7 +5,7 @@ import ./days { Day }
 import ./pattern { Pattern }
 import ./rules
 import ./schedule { Schedule }
-import ./series { Series, Title, agree_on, differs_only_at }
+import ./series { Bounds, Series, Title, agree_on, differs_only_at }
 
 pub spec fn is_allowed(command: Command, calendar: [Series]) -> Bool {
   if command is :add(_, options) { return first_pattern(options) is not none }
@@ -52,6 +52,7 @@ spec fn is_new(title: Title, options: Add, series: Series) -> Bool {
     and series.schedule.at == options.at.time
     and series.schedule.offset == options.offset.offset
     and series.schedule.pattern == first_pattern(options)
+    and series.bounds == Bounds {}
     and series.exceptions.is_empty()
 }
 
@@ -60,6 +61,12 @@ spec fn is_edited(command: Command, was: Series, now: Series, added: Series?) ->
   schedule = was.schedule
   if now.title != was.title or now.minutes != was.minutes { return false }
   if added is not none and command is not (:split(_, _) | :keep(_, _)) { return false }
+  if now.bounds != was.bounds and command is not :split(_, _) { return false }
+  if now.schedule != schedule
+      and command is not (:split(_, _) | :restate(_, _) | :repattern(_, _)) {
+    return false
+  }
+
   match command {
     :add(_, _) | :show | :list(_) | :held => false
     :cancel(_, meeting) => slot_named(meeting, schedule) is some(slot)
@@ -71,6 +78,8 @@ spec fn is_edited(command: Command, was: Series, now: Series, added: Series?) ->
     :split(_, meeting) => slot_named(meeting, schedule) is some(cut)
       and added is some(later)
       and is_split(cut, was, now, later)
+      and is_part(was, now, Bounds { ..was.bounds, closes: cut })
+      and is_part(was, later, Bounds { ..was.bounds, opens: cut })
     :restate(_, argument) => now.schedule.offset == argument.offset
       and every slot: Instant { agree_on(slot, was, now) }
     :repattern(_, options) => next_pattern(options, schedule.pattern) is some(pattern)
@@ -104,6 +113,15 @@ spec fn is_split(cut: Instant, whole: Series, earlier: Series, later: Series) ->
       agree_on(slot, whole, later) and earlier.knows_nothing_of(slot)
     }
   }
+}
+
+// A part has the whole's title, length and clock, and all of its room on one side of the cut.
+spec fn is_part(whole: Series, piece: Series, bounds: Bounds) -> Bool {
+  piece.title == whole.title
+    and piece.minutes == whole.minutes
+    and piece.schedule.at == whole.schedule.at
+    and piece.schedule.offset == whole.schedule.offset
+    and piece.bounds == bounds
 }
 
 // Whether a slot's exception is still there, and needs a decision if it has stopped fitting.

@@ -3,7 +3,7 @@
 ## Open questions about the spec
 - **Does the office already have calendar files?** The spec calls the format invented and gives no layout, so this program defines one. Files in another layout would need a converter.
 - **Is the time of day part of a pattern?** Taken as no: a pattern chooses days, and a series keeps its time. One meeting can be moved to any time.
-- **Can a series have no end?** Taken as no, since individual meetings are written "up to the series' end".
+- **Can a series have no end?** Taken as no, since individual meetings are written "up to the series' end". Ending one on 9998-12-31 is a poor stand-in: a restate that moves its dates forward is refused, and every command on that calendar walks through all of its days.
 - **Are individual meetings separate entries?** Taken as no: each is written with its own date, but they stay under their series' number, with their exceptions.
 - **May another meeting take a canceled one's time?** Taken as yes, if someone names that time: they can move another meeting there, or add a series there. The alternative is to refuse both, so that the time stays empty for good.
 - **What does canceling a moved meeting cancel?** Taken as the occurrence, on its original day. If Tuesday's call is moved to Wednesday and canceled, a later pattern with Wednesdays has a meeting at that time. The alternative is to cancel both days.
@@ -25,7 +25,8 @@
 - Every series has at least one occurrence, so an edit that would leave none is refused, and so is a file with such a series.
 - A meeting that has been moved belongs to its original day, both in a split and under a new pattern.
 - After a split, neither part's pattern can reach past the split's date into the other's time.
-- Restating uses any monthly pattern that gives exactly the shifted dates up to the series' end, and prefers one like the original. If the original's interval doesn't fit, it takes the longest that does. Individual meetings become monthly again when a later shift allows it.
+- Restating uses any monthly pattern that gives exactly the shifted dates up to the series' end, and prefers one like the original. If the original's interval doesn't fit, it takes the longest that does. A series with one meeting stays monthly only if its own interval fits. Two or more individual meetings become monthly again when a later shift allows it.
+- A daily or weekly pattern stays one when it's restated, unless it counts from the very edge of the years and its interval is thousands of years. Then its meetings are written individually.
 - A held exception applies again by itself if a later pattern has its day. So does a cancellation that was kept.
 - A held change isn't among the meetings that `list` prints. Once it's kept as its own series, its original day counts as canceled.
 - A kept meeting's series can't be given more days, since they could cover a canceled meeting. The meeting can still be changed, canceled or restated. A series that an earlier version kept has no such limit, as nothing in the file marks it.

@@ -61,7 +61,7 @@ A calendar file is the bytes `RASC`, a big-endian CRC-32 of the rest, and then t
 Of every command, on every calendar:
 - A split or a restate leaves the whole calendar's meetings and exceptions as they were. None moves, is lost or is doubled.
 - A command touches no series but the one that it names, and no series' number changes. One that's refused, or that only prints, changes nothing.
-- A canceled meeting never comes back in its series, and no pattern can bring it back in a series that a split or a keep has made from that one. Someone can still move another meeting to its time, or add one there.
+- A canceled meeting never comes back in its series, and no pattern can bring it back in a series that a split or a keep has made from that one. That leaves out series which an earlier version kept. Someone can still move another meeting to its time, or add one there.
 - Each command makes its own edit, and is refused exactly when [src/effects.stet](src/effects.stet) says. Among those:
   - Canceling, changing, keeping or dropping a meeting touches no other. A change alters only what its options name. None of them alters the series' pattern or clock.
   - Both parts of a split keep the series' title, length and clock. Only a split or a keep limits how far a later pattern may reach.

@@ -1,34 +1,39 @@
 # Notes
 
 ## Open questions about the spec
-- **Does the office already have calendar files?** The spec calls the format invented and gives no layout, so this program defines one. Files in another layout would need a converter.
-- **Is the time of day part of a pattern?** Taken as no: a pattern chooses days, and a series keeps its time. One meeting can be moved to any time.
-- **Can a series have no end?** Taken as no, since individual meetings are written "up to the series' end". Ending one on 9998-12-31 is a poor stand-in: a restate that moves its dates forward is refused, and every command on that calendar walks through all of its days.
-- **Are individual meetings separate entries?** Taken as no: each is written with its own date, but they stay under their series' number, with their exceptions.
-- **May another meeting take a canceled one's time?** Taken as yes, if someone names that time: they can move another meeting there, or add a series there. The alternative is to refuse both, so that the time stays empty for good.
-- **What does canceling a moved meeting cancel?** Taken as the occurrence, on its original day. If Tuesday's call is moved to Wednesday and canceled, a later pattern with Wednesdays has a meeting at that time. The alternative is to cancel both days.
+None.
 
 ## Rules that must always hold
 1. Splitting a series leaves every meeting at the same instant. None is lost and none is doubled.
 2. Restating a series at another offset leaves every meeting at the same instant, even where no monthly pattern gives the shifted dates.
-3. A canceled meeting never comes back, whatever is done to its series afterward.
-4. An exception stays with the meeting that it was made for, however the meetings are renumbered.
-5. An exception that no longer fits a changed pattern is kept, and reported until someone decides about it.
+3. A canceled meeting never comes back, whatever is done to its series afterward. Its cancellation goes with it to a new time, and outlasts every later pattern.
+4. An exception stays with the meeting that it was made for, however the meetings are renumbered, unless `--carry` hands it to the meeting that replaces that one.
+5. An exception that no longer fits a changed pattern, and isn't carried, is kept, and reported until someone decides about it.
 6. A command that's refused or interrupted never leaves a calendar half changed, and a damaged calendar is never written over.
+7. Rescheduling alters no occurrence before `--starting`. Without `--every`, it adds and loses no meeting.
+8. Rescheduling never loses an exception or applies a change twice. Each stays on its day, or is carried to exactly one meeting, and only when `--carry` asks for it.
 
 ## Other rules
 - Dates are in the years 0001 to 9998, times are whole minutes, and offsets are from -23:59 to +23:59. A restate can carry a held exception up to two days outside those years, and `keep` and `drop` take that date. A held change whose new date is outside them can be dropped, but not kept on that clock.
 - Series are numbered in the order that they're made, and a number never changes. A canceled meeting still counts as an occurrence.
+- Every series has an end. A pattern chooses only days, and the time of day is the series' own.
+- Individual meetings stay under their series' number, with their exceptions.
+- Someone may put another meeting at a canceled one's time, by changing, adding or rescheduling it.
+- Canceling a moved meeting cancels only its original day.
 - A month that lacks a pattern's day, such as the 31st or a fifth Friday, has no meeting.
 - Intervals are counted from the first meeting, and weeks begin on Monday. Restating moves the start of the week along with the meetings.
 - A new pattern with the same interval keeps to the same days, weeks or months in turn, unless `--from` is given. Individual meetings have no interval, so their new pattern starts afresh.
 - Every series has at least one occurrence, so an edit that would leave none is refused, and so is a file with such a series.
-- A meeting that has been moved belongs to its original day, both in a split and under a new pattern.
-- After a split, neither part's pattern can reach past the split's date into the other's time.
+- A meeting that has been moved belongs to its original day, in a split, under a new pattern and when it's carried.
+- After a split, neither part's pattern can reach past the split's date. A part can take any time of day, and may then use just the days that it could before, on its own clock.
 - Restating uses any monthly pattern that gives exactly the shifted dates up to the series' end, and prefers one like the original. If the original's interval doesn't fit, it takes the longest that does. A series with one meeting stays monthly only if its own interval fits. Two or more individual meetings become monthly again when a later shift allows it.
 - A daily or weekly pattern stays one when it's restated, unless it counts from the very edge of the years and its interval is thousands of years. Then its meetings are written individually.
+- Rescheduling keeps each occurrence and each exception on its day, on the series' clock, whether the exception applies, is held or was kept.
+- A changed meeting, held or not, follows a rescheduled series in each of its start, length and title that was the series' own before the command. It keeps the others.
+- `--carry` pairs the lost and gained days of each week or month of the new pattern in order of date, if there are as many of each. Canceled days count. An exception that was already held isn't carried.
+- A carried cancellation leaves its old day canceled, as after `keep`, and a carried change leaves nothing there. If the new day has an exception, that one applies and the other is held, but a cancellation is still carried to a canceled day.
 - A held exception applies again by itself if a later pattern has its day. So does a cancellation that was kept.
 - A held change isn't among the meetings that `list` prints. Once it's kept as its own series, its original day counts as canceled.
-- A kept meeting's series can't be given more days, since they could cover a canceled meeting. The meeting can still be changed, canceled or restated. A series that an earlier version kept has no such limit, as nothing in the file marks it.
+- A kept meeting's series can't be given more days, since they could cover a canceled meeting. The meeting can still be changed, canceled, restated or rescheduled. A series that an earlier version kept has no such limit, as nothing in the file marks it.
 - While any exception needs a decision, every command that's carried out says so on standard error, even if its output is lost.
 - Only `add` makes a calendar that's missing. A title is one line that isn't blank.

@@ -20,6 +20,7 @@ pub type Command =
   // put a series on another clock, at the same instants
   | restate(series: Int, offset: OffsetArgument)
   | repattern(series: Int, Repattern)  // change the days on which a series meets
+  | reschedule(series: Int, Reschedule)  // give a series a new time, length or title
   | held  // print the exceptions that no longer fit, and need a decision
   // accept a held exception, so a change becomes its own series
   | keep(series: Int, date: HeldDayArgument)
@@ -55,6 +56,14 @@ pub data Repattern {
   until: DayArgument?,    // a new last day
 }
 
+pub data Reschedule {
+  at: TimeArgument?,  // its new time, on the series' clock
+  minutes: Minutes?,  // its new length
+  title: Title?,      // its new title
+}
+  where at is not none or minutes is not none or title is not none,
+    "give --at, --minutes or --title"
+
 pub Arguments is cli.Cli { calendar as "CALENDAR", command as "COMMAND" }
 
 Listing is cli.Cli {
@@ -66,6 +75,8 @@ Change is cli.Cli { on as "--on DATE", at as "--at HH:MM" }
 Repattern is cli.Cli {
   every as "--every PATTERN", from as "--from DATE", until as "--until DATE"
 }
+
+Reschedule is cli.Cli { at as "--at HH:MM", title as "--title TITLE" }
 
 Add is cli.Cli {
   from as "--from DATE"

@@ -5,6 +5,7 @@ import ./days { Day }
 import ./effects
 import ./pattern { Pattern }
 import ./report
+import ./rescheduling
 import ./rules
 import ./schedule { Schedule }
 import ./series { Meeting, Refusal, Series, Title }
@@ -35,6 +36,9 @@ pub fn run(edit calendar: List<Series>, command: Command) -> Outcome {
     :restate(id, argument) => restate(edit calendar, id, argument.offset)
     :repattern(id, options) =>
       edit_series(edit calendar, id, (edit series) => repattern(edit series, options))
+    :reschedule(id, options) => edit_series(edit calendar, id, (edit series) => {
+      series = rescheduling.rescheduled(series, options)
+    })
     :held => report.held_text(calendar)
     :keep(id, date) => keep(edit calendar, id, date)
     :drop(id, date) =>

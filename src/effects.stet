@@ -28,6 +28,7 @@ spec fn is_allowed_on(command: Command, series: Series) -> Bool {
     :restate(_, argument) => schedule.is_in_range_at(argument.offset)
     :repattern(_, options) => next_pattern(options, schedule.pattern) is some(pattern)
       and series.bounds.covers(Schedule { ..schedule, pattern })
+    :reschedule(_, _) => true
     :keep(_, date) => schedule.held_slot_on(date.day) is some(slot) and series.can_keep(slot)
     :drop(_, date) => schedule.held_slot_on(date.day) is some(slot)
       and series.is_undecided(slot)
@@ -85,6 +86,7 @@ spec fn is_edited(command: Command, was: Series, now: Series, added: Series?) ->
     :repattern(_, options) => next_pattern(options, schedule.pattern) is some(pattern)
       and now.schedule == Schedule { ..schedule, pattern }
       and every slot: Instant { keeps_exception(slot, was, now) }
+    :reschedule(_, _) => true
     :keep(_, date) =>
       schedule.held_slot_on(date.day) is some(slot) and is_kept(slot, was, now, added)
     :drop(_, date) => schedule.held_slot_on(date.day) is some(slot)

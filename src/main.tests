@@ -335,6 +335,90 @@ test "whatever is held can be decided by the date that's printed for it" with sc
   })
 }
 
+test "reschedule gives a series a new time, length or title, and leaves the rest" with scenarios {
+  with_calls(() => {
+    expect output_of("reschedule 1 --at 10:30").contains("on Tue at 10:30 +13:00 for 60 min")
+    expect output_of("reschedule 1 --minutes 45").contains("on Tue at 10:30 +13:00 for 45 min")
+    expect output_of("reschedule 1 --title Talofa") == """
+      series 1: Talofa
+        every week on Tue at 10:30 +13:00 for 45 min
+        from Tue 2027-01-05 until Sun 2027-02-28, 8 occurrences
+
+      """
+    expect_error(2, "cal reschedule 1", "give --at")
+    expect_error(1, "cal reschedule 2 --at 10:00", "no such series")
+  })
+}
+
+test "a changed meeting keeps what was chosen for it, and follows in the rest" with scenarios {
+  with_calls(() => {
+    _ = output_of("change 1 1 --at 14:00")
+    _ = output_of("change 1 2 --on 2027-01-19")
+    _ = output_of("change 1 3 --minutes 90")
+    _ = output_of("change 1 4 --title Budget")
+    _ = output_of("change 1 5 --at 09:00")
+    expect output_of("reschedule 1 --at 10:00 --minutes 45 --title Talofa") == """
+      series 1: Talofa
+        every week on Tue at 10:00 +13:00 for 45 min
+        from Tue 2027-01-05 until Sun 2027-02-28, 8 occurrences
+        #1 Tue 2027-01-05 changed to Tue 2027-01-05 14:00 +13:00, 45 min, Talofa
+        #2 Tue 2027-01-12 changed to Tue 2027-01-19 09:00 +13:00, 45 min, Talofa
+        #3 Tue 2027-01-19 changed to Tue 2027-01-19 10:00 +13:00, 90 min, Talofa
+        #4 Tue 2027-01-26 changed to Tue 2027-01-26 10:00 +13:00, 45 min, Budget
+        #5 Tue 2027-02-02 changed to Tue 2027-02-02 10:00 +13:00, 45 min, Talofa
+
+      """
+  })
+}
+
+test "exceptions that are held or were kept stay on their days at a new time" with scenarios {
+  at = each("00:00", "23:59")
+  with_calls(() => {
+    _ = output_of("cancel 1 1")
+    _ = output_of("cancel 1 2")
+    _ = output_of("change 1 3 --minutes 90")
+    _ = output_of("repattern 1 --every 'week on Wed'", held: 3)
+    _ = output_of("keep 1 2027-01-05", held: 2)
+    _ = output_of("reschedule 1 --at {at}", held: 2)
+    expect output_of("repattern 1 --every 'week on Tue'") == """
+      series 1: Call
+        every week on Tue at {at} +13:00 for 60 min
+        from Tue 2027-01-05 until Sun 2027-02-28, 8 occurrences
+        #1 Tue 2027-01-05 canceled
+        #2 Tue 2027-01-12 canceled
+        #3 Tue 2027-01-19 changed to Tue 2027-01-19 {at} +13:00, 90 min, Call
+
+      """
+  })
+}
+
+test "a part or a kept meeting can take any time, and has the same days" with scenarios {
+  at = each("00:00", "23:59")
+  with_held_change(() => {
+    _ = output_of("keep 1 2027-01-12")
+    _ = output_of("split 1 2027-02-01")
+    for id in 1..=3 { _ = output_of("reschedule {id} --at {at}") }
+    expect_error(1, "cal repattern 1 --every day --until 2027-02-01", "was split")
+    expect_error(1, "cal repattern 2 --every day --from 2027-01-11", "a kept meeting")
+    expect_error(1, "cal repattern 2 --every day --until 2027-01-13", "a kept meeting")
+    expect_error(1, "cal repattern 3 --every day --from 2027-01-31", "was split")
+    for id in 1..=3 { _ = output_of("repattern {id} --every day") }
+  })
+}
+
+test "a new time is refused if a held exception is too far outside the years" with scenarios {
+  with_calls(() => {
+    _ = output_of(
+      "add Dawn --from 0001-01-01 --until 0001-01-04 --every day --at 00:00 --offset +23:59"
+    )
+    _ = output_of("cancel 2 1")
+    _ = output_of("repattern 2 --every day --from 0001-01-03", held: 1)
+    _ = output_of("restate 2 -23:59", held: 1)
+    expect_error(1, "cal reschedule 2 --at 00:00", "outside the years")
+    expect output_of("reschedule 2 --at 09:00", held: 1).contains("held: Sat 0000-12-30 canceled")
+  })
+}
+
 // The first version of the program saved this calendar, and printed these two texts from it. It has
 // every kind of pattern, weekday and exception, both parts of a split, and days before 1970. The
 // office has files like it, so never make it again. If the layout changes, add another beside it.
@@ -363,16 +447,26 @@ test "a calendar that was saved earlier remembers its split and its decisions" w
   })
 }
 
+test "a calendar that was saved earlier can be rescheduled, and back" with scenarios {
+  with_office_calendar(() => {
+    _ = output_of("reschedule 1 --at 23:45", held: 2)
+    expect_error(1, "cal repattern 1 --every day --until 2027-02-08", "was split")
+    _ = output_of("reschedule 1 --at 09:00", held: 2)
+    expect output_of("show", held: 2) == office_shown.utf8_lossy()
+  })
+}
+
 // Each of these succeeds on the calendar that `with_held_change` makes.
-table Edit  | arguments: Str {
-  add       | "cal add Visit --from 2027-01-14 --at 14:30 --offset -11:00"
-  cancel    | "cal cancel 1 3"
-  change    | "cal change 1 3 --at 10:00"
-  split     | "cal split 1 2"
-  restate   | "cal restate 1 -11:00"
-  repattern | "cal repattern 1 --every day"
-  keep      | "cal keep 1 2027-01-12"
-  drop      | "cal drop 1 2027-01-12"
+table Edit   | arguments: Str {
+  add        | "cal add Visit --from 2027-01-14 --at 14:30 --offset -11:00"
+  cancel     | "cal cancel 1 3"
+  change     | "cal change 1 3 --at 10:00"
+  split      | "cal split 1 2"
+  restate    | "cal restate 1 -11:00"
+  repattern  | "cal repattern 1 --every day"
+  reschedule | "cal reschedule 1 --at 10:00"
+  keep       | "cal keep 1 2027-01-12"
+  drop       | "cal drop 1 2027-01-12"
 }
 
 fn with_held_change(scene: fn()) {

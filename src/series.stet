@@ -2,7 +2,7 @@
 //
 // In memory, an exception is keyed by its meeting's slot, so no edit can slide it onto another
 // meeting. The file's occurrence numbers are worked out afresh on each save, in numbering.stet.
-import ./clock { Instant, Offset }
+import ./clock { Instant, Offset, TimeOfDay }
 import ./days { Day }
 import ./pattern { Pattern }
 import ./schedule { Schedule }
@@ -40,10 +40,13 @@ pub type Series {
     if fails { identical(self, old self) }
   }
 
-  // A canceled meeting never comes back.
+  // A canceled meeting never comes back, even at a new time of day.
   claim every method {
     every slot: Instant {
-      if (old self).rules_out(slot) { @rules_out(slot) and @meeting_for(slot) is none }
+      if (old self).rules_out(slot)
+          and Instant.of(slot + shift_between(old @schedule, @schedule)) is some(same) {
+        @rules_out(same) and @meeting_for(same) is none
+      }
     }
   }
 
@@ -60,6 +63,16 @@ pub table Refusal  | message: Str {
 
 pub fn is_title(text: Str) -> Bool {
   not text.is_blank() and not text.char_list().any(char => char.is_unsafe_to_print())
+}
+
+// Returns a changed meeting as it is once the meeting that it stands in for goes from `was` to
+// `now`. It keeps what was chosen for it, and follows in the rest.
+pub fn Meeting.following(self, was: Meeting, now: Meeting) -> Meeting {
+  Meeting {
+    title: if @title == was.title { now.title } else { @title },
+    start: if @start == was.start { now.start } else { @start },
+    minutes: if @minutes == was.minutes { now.minutes } else { @minutes },
+  }
 }
 
 pub fn Bounds.has(self, slot: Instant) -> Bool {
@@ -113,10 +126,15 @@ pub fn Series.meeting_for(self, slot: Instant) -> Meeting? {
 
   if not @schedule.has(slot) { return none }
   match @exceptions.get(slot) {
-    none => Meeting { title: @title, start: slot, minutes: @minutes }
+    none => @usual_meeting(slot)
     some(:canceled | :settled) => none
     some(:changed(meeting)) => meeting
   }
+}
+
+// Returns the meeting that a slot has if there's no exception for it.
+pub fn Series.usual_meeting(self, slot: Instant) -> Meeting {
+  Meeting { title: @title, start: slot, minutes: @minutes }
 }
 
 pub fn Series.is_canceled(self, slot: Instant) -> Bool {
@@ -250,6 +268,33 @@ pub fn Series.repattern(edit self, pattern: Pattern) {
   @schedule = schedule
 }
 
+// Gives the series a new title, length and time of day. The bounds and the exceptions move by as
+// much as the slots do, so that each stays on its day.
+pub fn Series.revise(edit self, title: Title, minutes: Minutes, at: TimeOfDay) {
+  shift = at - @schedule.at
+  var exceptions = Map<Instant, Exception>()
+  for slot, exception in @exceptions {
+    start = later_by(shift, slot)
+    exceptions[start] = match exception {
+      :canceled | :settled => exception
+      :changed(meeting) =>
+        :changed(meeting.following(@usual_meeting(slot), Meeting { title, start, minutes }))
+    }
+  }
+
+  bounds = Bounds {
+    opens: @bounds.opens.map(opens => later_by(shift, opens)),
+    closes: @bounds.closes.map(closes => later_by(shift, closes)),
+  }
+
+  self = Series { title, minutes, schedule: Schedule { ..@schedule, at }, bounds, exceptions }
+}
+
+// This only fails on a date that a restate has carried outside the years 0001 to 9998.
+fn later_by(minutes: Int, moment: Instant) -> Instant {
+  Instant.of(moment + minutes) else fail Refusal.out_of_range
+}
+
 fn Series.is_settled(self, slot: Instant) -> Bool { @exceptions.get(slot) is some(:settled) }
 
 // Whether the slot has an exception that doesn't fit the pattern, and that nobody has decided
@@ -315,6 +360,11 @@ pub fn Series.drop(edit self, slot: Instant) {
   if not @is_undecided(slot) { fail Refusal.not_held }
   if @is_canceled(slot) { fail Refusal.meeting_canceled }
   _ = @exceptions.swap_remove(slot)
+}
+
+// How far an edit has moved each day's slot. A restate changes the offset, and moves none.
+spec fn shift_between(was: Schedule, now: Schedule) -> Int {
+  if now.offset == was.offset { now.at - was.at } else { 0 }
 }
 
 // Whether the slot is canceled here, or is outside the series' bounds.

@@ -57,9 +57,10 @@ pub data Repattern {
 }
 
 pub data Reschedule {
-  at: TimeArgument?,  // its new time, on the series' clock
-  minutes: Minutes?,  // its new length
-  title: Title?,      // its new title
+  starting: MeetingArgument?,  // split the series here first, and reschedule only the new one
+  at: TimeArgument?,           // its new time, on the series' clock
+  minutes: Minutes?,           // its new length
+  title: Title?,               // its new title
 }
   where at is not none or minutes is not none or title is not none,
     "give --at, --minutes or --title"
@@ -76,7 +77,9 @@ Repattern is cli.Cli {
   every as "--every PATTERN", from as "--from DATE", until as "--until DATE"
 }
 
-Reschedule is cli.Cli { at as "--at HH:MM", title as "--title TITLE" }
+Reschedule is cli.Cli {
+  starting as "--starting MEETING", at as "--at HH:MM", title as "--title TITLE"
+}
 
 Add is cli.Cli {
   from as "--from DATE"

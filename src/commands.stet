@@ -1,5 +1,5 @@
 // Carries out a command on a calendar in memory. A series' number is its position, from 1.
-import ./arguments { Add, Change, Command, HeldDayArgument, MeetingArgument, Repattern }
+import ./arguments { Add, Change, Command, HeldDayArgument, MeetingArgument, Repattern, Reschedule }
 import ./clock { Instant, Offset }
 import ./days { Day }
 import ./effects
@@ -36,9 +36,7 @@ pub fn run(edit calendar: List<Series>, command: Command) -> Outcome {
     :restate(id, argument) => restate(edit calendar, id, argument.offset)
     :repattern(id, options) =>
       edit_series(edit calendar, id, (edit series) => repattern(edit series, options))
-    :reschedule(id, options) => edit_series(edit calendar, id, (edit series) => {
-      series = rescheduling.rescheduled(series, options)
-    })
+    :reschedule(id, options) => reschedule(edit calendar, id, options)
     :held => report.held_text(calendar)
     :keep(id, date) => keep(edit calendar, id, date)
     :drop(id, date) =>
@@ -99,6 +97,21 @@ fn repattern(edit series: Series, options: Repattern) {
   pattern =
     current.changed(options.every.repeat, options.from?.day, until) else fail Refusal.no_meetings
   series.repattern(pattern)
+}
+
+fn reschedule(edit calendar: List<Series>, id: Int, options: Reschedule) -> Text {
+  edit series = calendar[index_of(calendar, id)]
+  meeting = options.starting else {
+    series = rescheduling.rescheduled(series, options)
+    return report.series_text(id, series)
+  }
+
+  // It's a copy that's split, since the later part may yet be refused.
+  var earlier = copy series
+  later = rescheduling.rescheduled(earlier.split_off(day_for(series, meeting)), options)
+  series = earlier
+  earlier_text = report.series_text(id, series)
+  earlier_text + append(edit calendar, later)
 }
 
 fn keep(edit calendar: List<Series>, id: Int, date: HeldDayArgument) -> Text {

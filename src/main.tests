@@ -350,6 +350,38 @@ test "reschedule gives a series a new time, length or title, and leaves the rest
   })
 }
 
+test "--starting splits the series, and reschedules only the new one" with scenarios {
+  with_calls(() => {
+    _ = output_of("cancel 1 2")
+    _ = output_of("change 1 4 --on 2027-02-03")
+    _ = output_of("cancel 1 6")
+    expect output_of("reschedule 1 --starting {each("5", "2027-02-02")} --at 08:00 --title B")
+      == """
+        series 1: Call
+          every week on Tue at 09:00 +13:00 for 60 min
+          from Tue 2027-01-05 until Mon 2027-02-01, 4 occurrences
+          #2 Tue 2027-01-12 canceled
+          #4 Tue 2027-01-26 changed to Wed 2027-02-03 09:00 +13:00, 60 min, Call
+        series 2: B
+          every week on Tue at 08:00 +13:00 for 60 min
+          from Tue 2027-02-02 until Sun 2027-02-28, 4 occurrences
+          #2 Tue 2027-02-09 canceled
+
+        """
+  })
+}
+
+test "--starting is refused where split is, and isn't enough by itself" with scenarios {
+  with_calls(() => {
+    for meeting in ["1", "0001-01-01", "2027-02-24"] {
+      expect_error(1, "cal reschedule 1 --starting {meeting} --at 10:00", "on each side")
+    }
+
+    expect_error(1, "cal reschedule 1 --starting 9 --at 10:00", "no such meeting")
+    expect_error(2, "cal reschedule 1 --starting 2", "give --at")
+  })
+}
+
 test "a changed meeting keeps what was chosen for it, and follows in the rest" with scenarios {
   with_calls(() => {
     _ = output_of("change 1 1 --at 14:00")
@@ -464,7 +496,7 @@ table Edit   | arguments: Str {
   split      | "cal split 1 2"
   restate    | "cal restate 1 -11:00"
   repattern  | "cal repattern 1 --every day"
-  reschedule | "cal reschedule 1 --at 10:00"
+  reschedule | "cal reschedule 1 --starting 2 --at 10:00"
   keep       | "cal keep 1 2027-01-12"
   drop       | "cal drop 1 2027-01-12"
 }

@@ -20,7 +20,7 @@ pub type Command =
   // put a series on another clock, at the same instants
   | restate(series: Int, offset: OffsetArgument)
   | repattern(series: Int, Repattern)  // change the days on which a series meets
-  | reschedule(series: Int, Reschedule)  // give a series a new time, length or title
+  | reschedule(series: Int, Reschedule)  // give a series a new time, length, title or days
   | held  // print the exceptions that no longer fit, and need a decision
   // accept a held exception, so a change becomes its own series
   | keep(series: Int, date: HeldDayArgument)
@@ -61,9 +61,10 @@ pub data Reschedule {
   at: TimeArgument?,           // its new time, on the series' clock
   minutes: Minutes?,           // its new length
   title: Title?,               // its new title
+  every: RepeatArgument?,      // its new pattern
 }
-  where at is not none or minutes is not none or title is not none,
-    "give --at, --minutes or --title"
+  where at is not none or minutes is not none or title is not none or every is not none,
+    "give --at, --minutes, --title or --every"
 
 pub Arguments is cli.Cli { calendar as "CALENDAR", command as "COMMAND" }
 
@@ -78,7 +79,10 @@ Repattern is cli.Cli {
 }
 
 Reschedule is cli.Cli {
-  starting as "--starting MEETING", at as "--at HH:MM", title as "--title TITLE"
+  starting as "--starting MEETING"
+  at as "--at HH:MM"
+  title as "--title TITLE"
+  every as "--every PATTERN"
 }
 
 Add is cli.Cli {

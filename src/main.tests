@@ -382,6 +382,28 @@ test "--starting is refused where split is, and isn't enough by itself" with sce
   })
 }
 
+test "--every holds what stops fitting, and what fits again applies" with scenarios {
+  with_held_change(() => {
+    _ = output_of("cancel 1 2027-01-20", held: 1)
+    expect output_of("reschedule 1 --every 'week on Tue' --at 10:00", held: 1) == """
+      series 1: Call
+        every week on Tue at 10:00 +13:00 for 60 min
+        from Tue 2027-01-05 until Sun 2027-02-28, 8 occurrences
+        #2 Tue 2027-01-12 changed to Tue 2027-01-12 10:00 +13:00, 60 min, Budget
+        held: Wed 2027-01-20 canceled
+
+      """
+  })
+}
+
+test "a pattern that's refused saves nothing, not even the split" with scenarios {
+  with_calls(() => {
+    options = "--at 08:00 --every 'month on the 5th Mon'"
+    expect_error(1, "cal reschedule 1 {options}", "no meetings")
+    expect_error(1, "cal reschedule 1 --starting 3 {options}", "no meetings")
+  })
+}
+
 test "a changed meeting keeps what was chosen for it, and follows in the rest" with scenarios {
   with_calls(() => {
     _ = output_of("change 1 1 --at 14:00")

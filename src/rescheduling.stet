@@ -1,6 +1,6 @@
-// Gives a series a new time, length or title.
+// Gives a series a new time, length, title or pattern.
 import ./arguments { Reschedule }
-import ./series { Series }
+import ./series { Refusal, Series }
 
 // Whatever the options leave out stays as it was.
 pub fn rescheduled(was: Series, options: Reschedule) -> Series {
@@ -10,5 +10,12 @@ pub fn rescheduled(was: Series, options: Reschedule) -> Series {
     options.minutes else was.minutes,
     options.at?.time else was.schedule.at,
   )
+
+  if options.every is some(argument) {
+    current = was.schedule.pattern
+    pattern = current.changed(argument.repeat, none, current.until) else fail Refusal.no_meetings
+    now.repattern(pattern)
+  }
+
   now
 }

@@ -62,9 +62,12 @@ pub data Reschedule {
   minutes: Minutes?,           // its new length
   title: Title?,               // its new title
   every: RepeatArgument?,      // its new pattern
+  carry: Bool,                 // hand each exception to the meeting that replaces its own
 }
   where at is not none or minutes is not none or title is not none or every is not none,
-    "give --at, --minutes, --title or --every"
+    "give --at, --minutes, --title or --every",
+    not carry or every?.repeat is some(:weekly(_, _) | :monthly(_, _)),
+    "--carry needs a weekly or monthly --every"
 
 pub Arguments is cli.Cli { calendar as "CALENDAR", command as "COMMAND" }
 

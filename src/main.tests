@@ -460,6 +460,108 @@ test "a part or a kept meeting can take any time, and has the same days" with sc
   })
 }
 
+test "from June, the call is on Wednesdays at 10:00" with scenarios {
+  scenarios.run(main, autostart: false, () => {
+    _ = output_of("add Call --from 2027-05-18 --until 2027-06-30 --every 'week on Tue' {in_apia}")
+    _ = output_of("cancel 1 2027-06-08")
+    _ = output_of("change 1 2027-06-15 --minutes 90")
+    _ = output_of("change 1 2027-06-22 --on 2027-06-24 --title Budget")
+    fifth_mondays = "--at 08:00 --every 'month on the 5th Mon'"
+    expect_error(1, "cal reschedule 1 --starting 2027-06-01 {fifth_mondays}", "no meetings")
+
+    wednesdays = "--every 'week on Wed' --at 10:00 --minutes 45 --title 'Pago call'"
+    expect output_of("reschedule 1 --starting 3 {wednesdays} --carry") == """
+      series 1: Call
+        every week on Tue at 09:00 +13:00 for 60 min
+        from Tue 2027-05-18 until Mon 2027-05-31, 2 occurrences
+      series 2: Pago call
+        every week on Wed at 10:00 +13:00 for 45 min
+        from Tue 2027-06-01 until Wed 2027-06-30, 5 occurrences
+        #2 Wed 2027-06-09 canceled
+        #3 Wed 2027-06-16 changed to Wed 2027-06-16 10:00 +13:00, 90 min, Pago call
+        #4 Wed 2027-06-23 changed to Thu 2027-06-24 09:00 +13:00, 45 min, Budget
+
+      """
+    expect output_of("list --offset -11:00") == """
+      Mon 2027-05-17 09:00 -11:00, 60 min, Call (series 1 #1)
+      Mon 2027-05-24 09:00 -11:00, 60 min, Call (series 1 #2)
+      Tue 2027-06-01 10:00 -11:00, 45 min, Pago call (series 2 #1)
+      Tue 2027-06-15 10:00 -11:00, 90 min, Pago call (series 2 #3)
+      Wed 2027-06-23 09:00 -11:00, 45 min, Budget (series 2 #4)
+      Tue 2027-06-29 10:00 -11:00, 45 min, Pago call (series 2 #5)
+
+      """
+    expect output_of("reschedule 2 --every 'week on Tue,Fri' --at 08:00 --carry", held: 3) == """
+      series 2: Pago call
+        every week on Tue,Fri at 08:00 +13:00 for 45 min
+        from Tue 2027-06-01 until Wed 2027-06-30, 9 occurrences
+        #3 Tue 2027-06-08 canceled
+        held: Wed 2027-06-09 canceled
+        held: Wed 2027-06-16 changed to Wed 2027-06-16 08:00 +13:00, 90 min, Pago call
+        held: Wed 2027-06-23 changed to Thu 2027-06-24 09:00 +13:00, 45 min, Budget
+
+      """
+  })
+}
+
+test "--carry needs a weekly or monthly pattern" with scenarios {
+  with_calls(() => {
+    for options in ["--at 10:00", "--every day", "--every '7 days'"] {
+      expect_error(2, "cal reschedule 1 {options} --carry", "needs a weekly or monthly --every")
+    }
+  })
+}
+
+test "a new day's own exception applies, but a cancellation is carried to a canceled day"
+    with scenarios {
+  with_calls(() => {
+    for number in [1, 2] { _ = output_of("cancel 1 {number}") }
+    for number in [3, 4] { _ = output_of("change 1 {number} --title Old") }
+    _ = output_of("cancel 1 5")
+    _ = output_of("repattern 1 --every 'week on Wed'", held: 5)
+    for number in [1, 3] { _ = output_of("change 1 {number} --title New", held: 5) }
+    for number in [2, 4] { _ = output_of("cancel 1 {number}", held: 5) }
+    if each(false, true) { _ = output_of("keep 1 2027-01-12", held: 4) }
+    expect output_of("reschedule 1 --every 'week on Tue' --carry", held: 3) == """
+      series 1: Call
+        every week on Tue at 09:00 +13:00 for 60 min
+        from Tue 2027-01-05 until Sun 2027-02-28, 8 occurrences
+        #1 Tue 2027-01-05 canceled
+        #2 Tue 2027-01-12 canceled
+        #3 Tue 2027-01-19 changed to Tue 2027-01-19 09:00 +13:00, 60 min, Old
+        #4 Tue 2027-01-26 changed to Tue 2027-01-26 09:00 +13:00, 60 min, Old
+        #5 Tue 2027-02-02 canceled
+        held: Wed 2027-01-06 changed to Wed 2027-01-06 09:00 +13:00, 60 min, New
+        held: Wed 2027-01-20 changed to Wed 2027-01-20 09:00 +13:00, 60 min, New
+        held: Wed 2027-01-27 canceled
+
+      """
+  })
+}
+
+test "an exception that was already held isn't carried" with scenarios {
+  with_held_change(() => {
+    _ = output_of("reschedule 1 --every 'week on Thu' --carry", held: 1)
+    expect output_of("held", held: 1).contains("Tue 2027-01-12 changed")
+  })
+}
+
+test "a carried change stays at a chosen time, even if that's the series' new one" with scenarios {
+  with_calls(() => {
+    _ = output_of("change 1 1 --at 10:00")
+    _ = output_of("change 1 2 --on 2027-01-13")
+    _ = output_of("reschedule 1 --every 'week on Wed' --at 10:00 --carry")
+    _ = output_of("repattern 1 --every 'week on Tue,Wed'")
+    expect output_of("list --until 2027-01-13") == """
+      Tue 2027-01-05 10:00 +13:00, 60 min, Call (series 1 #1)
+      Tue 2027-01-05 10:00 +13:00, 60 min, Call (series 1 #2)
+      Tue 2027-01-12 10:00 +13:00, 60 min, Call (series 1 #3)
+      Wed 2027-01-13 09:00 +13:00, 60 min, Call (series 1 #4)
+
+      """
+  })
+}
+
 test "a new time is refused if a held exception is too far outside the years" with scenarios {
   with_calls(() => {
     _ = output_of(
@@ -518,7 +620,7 @@ table Edit   | arguments: Str {
   split      | "cal split 1 2"
   restate    | "cal restate 1 -11:00"
   repattern  | "cal repattern 1 --every day"
-  reschedule | "cal reschedule 1 --starting 2 --at 10:00"
+  reschedule | "cal reschedule 1 --starting 2 --at 10:00 --every 'week on Fri' --carry"
   keep       | "cal keep 1 2027-01-12"
   drop       | "cal drop 1 2027-01-12"
 }

@@ -3,7 +3,7 @@ import time
 import server/scenarios {
   CommandResult, check_all_or_nothing, check_concurrent, read_file, run_command,
 }
-import ./model { Call, Plain, Rule, Zone, minutes_per_day }
+import ./model { Call, Plain, Plan, Rule, Zone, minutes_per_day }
 
 const in_apia = "--at 09:00 --offset +13:00"
 
@@ -641,6 +641,7 @@ test "two commands at once act as if one ran after the other" (first: Edit, seco
 }
 
 test "whatever fails, the calendar is the old one or the new one" with scenarios {
+  set_time_limit(120s)
   with_held_change(() => check_all_or_nothing(each(Edit.all).arguments, reads: ["cal show"]))
 }
 
@@ -680,6 +681,7 @@ type Action =
   | split_on(days_from_meeting: Nudge)
   | restate(Zone)
   | repattern(Rule, days_added_before: Nudge?, days_added_after: Nudge?)
+  | reschedule(Revision)
   | keep
   | drop
 
@@ -688,8 +690,22 @@ type Minute = Int where 0 <= it < minutes_per_day
 type Length = Int where 1 <= it <= 3000
 type Topic = budget | travel
 
-data Alteration { days: i8?, at: Minute?, minutes: Length?, title: Topic? }
-  where days is not none or at is not none or minutes is not none or title is not none
+data Alteration {
+  days: i8? = none,
+  at: Minute? = none,
+  minutes: Length? = none,
+  title: Topic? = none,
+} where days is not none or at is not none or minutes is not none or title is not none
+
+// `starting` is in days from the step's meeting. `carry` only counts with a rule that allows it.
+data Revision {
+  starting: Nudge? = none,
+  at: Minute? = none,
+  minutes: Length? = none,
+  title: Topic? = none,
+  rule: Rule? = none,
+  carry: Bool = false,
+} where at is not none or minutes is not none or title is not none or rule is not none
 
 // Takes a step in the model, and returns the command for it and whether that should succeed.
 fn take_step(edit calendar: List<Plain>, step: Step) -> (Text, Bool) {
@@ -728,6 +744,7 @@ fn take_step(edit calendar: List<Plain>, step: Step) -> (Text, Bool) {
       if last is some(until) { command.add(" --until {model.date_at(until, series.zone)}") }
       (command, series.follow(rule, first, last))
     }
+    :reschedule(revision) => reschedule(edit calendar, id, instant, revision)
     :keep | :drop => decide(edit calendar, id, step)
   }
 }
@@ -764,6 +781,40 @@ fn split(edit calendar: List<Plain>, id: Int, cut: Int) -> Bool {
   later = series.split(cut)
   calendar.push(later)
   true
+}
+
+fn reschedule(
+  edit calendar: List<Plain>,
+  id: Int,
+  instant: Int,
+  revision: Revision,
+) -> (Text, Bool) {
+  plan = Plan {
+    at: revision.at,
+    minutes: revision.minutes,
+    title: revision.title.map(topic => copy topic.name),
+    rule: revision.rule,
+    carry: revision.carry and revision.rule?.unit is some(:week | :month),
+  }
+
+  var command = "reschedule {id}"
+  if plan.at is some(at) { command.add(" --at {model.time_text(at)}") }
+  if plan.minutes is some(minutes) { command.add(" --minutes {minutes}") }
+  if plan.title is some(title) { command.add(" --title {title}") }
+  if plan.rule is some(rule) { command.add(" --every '{rule.phrase()}'") }
+  if plan.carry { command.add(" --carry") }
+
+  var next = copy calendar, index = id - 1
+  if revision.starting is some(day_count) {
+    cut = instant + day_count * minutes_per_day
+    command.add(" --starting {model.date_at(cut, next[index].zone)}")
+    if not split(edit next, id, cut) { return (command, false) }
+    index = next.size - 1
+  }
+
+  next[index] = next[index].rescheduled(plan) else return (command, false)
+  calendar = next
+  (command, true)
 }
 
 fn decide(edit calendar: List<Plain>, id: Int, step: Step) -> (Text, Bool) {
@@ -855,4 +906,22 @@ test "each part of a split can reach the split on any clock, and no further" wit
     Step { series: 0, action: :repattern(:every_day, 1, 0) },
     Step { series: 1, action: :repattern(:every_day, 0, 1) },
   ])
+}
+
+// Each round makes exceptions of the first meetings, so that later rounds find their days taken.
+test "exceptions are carried from any pattern to any other, and back" with scenarios {
+  set_time_limit(120s)
+  (first, second) = (each(Rule.all), each(Rule.all))
+  var steps: List<Step> = [Step { action: :restate(each(Zone.apia, Zone.pago_pago)) }]
+  for round, rule in [second, first, second] {
+    at = 600 + round
+    steps.extend([
+      Step { choice: 1, action: :cancel },
+      Step { choice: u8(2 * round), action: :change(Alteration { minutes: 90 }) },
+      Step { choice: u8(3 - round), action: :change(Alteration { at }) },
+      Step { action: :reschedule(Revision { at, minutes: 45 + round, rule, carry: true }) },
+    ])
+  }
+
+  expect_agreement(first, steps)
 }

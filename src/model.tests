@@ -13,6 +13,7 @@ pub table Rule         | unit: Unit | interval: Int | days: Str {
   every_day            | :day       | 1             | ""
   third_days           | :day       | 3             | ""
   tuesdays             | :week      | 1             | "Tue"
+  sundays              | :week      | 1             | "Sun"
   mondays_and_tuesdays | :week      | 2             | "Mon,Tue"
   weekends             | :week      | 2             | "Sat,Sun"
   firsts               | :month     | 1             | "day 1"
@@ -193,6 +194,73 @@ pub fn Plain.split(edit self, cut: Int) -> Plain {
   @instants.retain(instant => instant < cut)
   @notes.retain((instant, _) => instant < cut)
   later
+}
+
+// What `reschedule` is asked for. Whatever is left out stays.
+pub data Plan { at: Int?, minutes: Int?, title: Text?, rule: Rule?, carry: Bool }
+
+// Returns none if the rule is refused.
+pub fn Plain.rescheduled(self, plan: Plan) -> Plain? {
+  shift = plan.at.map(at => at - time_at(@first, @zone)) else 0
+  var next = Plain {
+    ..self,
+    first: @first + shift,
+    last: @last + shift,
+    rhythm: @rhythm.map(rhythm => Rhythm { ..rhythm, origin: rhythm.origin + shift }),
+    minutes: plan.minutes else @minutes,
+    title: plan.title else @title,
+    instants: @instants.map(instant => instant + shift),
+    notes: Map(),
+  }
+
+  if @earliest != Int.min_value() { next.earliest += shift }
+  if @latest != Int.max_value() { next.latest += shift }
+  for instant, _ in @notes {
+    next.notes[instant + shift] = @note_after(instant, next, instant + shift)
+  }
+
+  had = next.instants
+  if plan.rule is some(rule) and not next.follow(rule) { return none }
+  if not plan.carry { return next }
+
+  all_lost = had.filter(instant => not next.instants.has(instant))
+  all_gained = next.instants.filter(instant => not had.has(instant))
+  for period, lost in all_lost.group_by(instant => next.period_of(instant)) {
+    gained = all_gained.filter(instant => next.period_of(instant) == period)
+    if gained.size != lost.size { continue }
+    for index, from in lost {
+      to = gained[index]
+      note = @notes.get(from - shift) else continue
+      if not next.notes.has(to) or (note == :canceled and next.call_for(to) is none) {
+        next.notes[to] = @note_after(from - shift, next, to)
+        if note == :canceled { next.notes[from] = :decided } else { next.notes.swap_remove(from) }
+      }
+    }
+  }
+
+  next
+}
+
+// Returns an instant's note as it is in the rescheduled series, where its occurrence is at `to`.
+fn Plain.note_after(self, instant: Int, next: Plain, to: Int) -> Note {
+  :changed(chosen) = @notes[instant] else return @notes[instant]
+  var call = chosen
+  if chosen.start == instant { call.start = to }
+  if chosen.minutes == @minutes { call.minutes = next.minutes }
+  if chosen.title == @title { call.title = next.title }
+  :changed(call)
+}
+
+// Returns the date on which an instant's week or month begins.
+fn Plain.period_of(self, instant: Int) -> time.Date {
+  rhythm = @rhythm else panic("a series that has followed a rule has a rhythm")
+  if rhythm.unit is :month { return date_at(instant, @zone).with_day(1) }
+  var start = instant
+  while date_at(start, @zone).weekday() != date_at(rhythm.origin, @zone).weekday() {
+    start -= minutes_per_day
+  }
+
+  date_at(start, @zone)
 }
 
 pub fn Plain.held(self) -> List<Int> {

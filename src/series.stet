@@ -271,9 +271,34 @@ pub fn Series.repattern(edit self, pattern: Pattern) {
 // Gives the series a new title, length and time of day. The bounds and the exceptions move by as
 // much as the slots do, so that each stays on its day.
 pub fn Series.revise(edit self, title: Title, minutes: Minutes, at: TimeOfDay) {
+  spec minutes_later = at - old @schedule.at
+  claim succeeds == (old self).can_shift(minutes_later)
+  claim if succeeds {
+    @title == title and @minutes == minutes and @schedule == Schedule { ..old @schedule, at }
+  }
+
+  claim if succeeds { (old @bounds).is_shifted_to(@bounds, minutes_later) }
+  claim if succeeds {
+    every slot: Instant {
+      is_handed_on((old self), slot - minutes_later, @exceptions.get(slot), @usual_meeting(slot))
+    }
+  }
+
   shift = at - @schedule.at
   var exceptions = Map<Instant, Exception>()
   for slot, exception in @exceptions {
+    invariant every other, _ in @exceptions {
+      _rest.has(other) or Instant.of(other + shift) is not none
+    }
+
+    invariant every other: Instant {
+      if Instant.of(other - shift) is some(origin) and not _rest.has(origin) {
+        is_handed_on(self, origin, exceptions.get(other), Meeting { title, start: other, minutes })
+      } else {
+        not exceptions.has(other)
+      }
+    }
+
     start = later_by(shift, slot)
     exceptions[start] = match exception {
       :canceled | :settled => exception
@@ -365,6 +390,42 @@ pub fn Series.drop(edit self, slot: Instant) {
 // How far an edit has moved each day's slot. A restate changes the offset, and moves none.
 spec fn shift_between(was: Schedule, now: Schedule) -> Int {
   if now.offset == was.offset { now.at - was.at } else { 0 }
+}
+
+// Whether the bounds and the exceptions are still Instants after a shift.
+pub spec fn Series.can_shift(self, shift: Int) -> Bool {
+  @bounds.can_shift(shift) and every slot, _ in @exceptions { Instant.of(slot + shift) is not none }
+}
+
+pub spec fn Bounds.can_shift(self, shift: Int) -> Bool {
+  (if @opens is some(opens) { Instant.of(opens + shift) is not none })
+    and if @closes is some(closes) { Instant.of(closes + shift) is not none }
+}
+
+pub spec fn Bounds.is_shifted_to(self, other: Bounds, shift: Int) -> Bool {
+  is_shifted(@opens, other.opens, shift) and is_shifted(@closes, other.closes, shift)
+}
+
+spec fn is_shifted(was: Instant?, now: Instant?, shift: Int) -> Bool {
+  if was is some(edge) { now is some(moved) and moved == edge + shift } else { now is none }
+}
+
+// Whether `exception` is the one that a series has at `moment`, handed on to an occurrence whose
+// usual meeting is `usual`. A change keeps each part that differed from the series, and no other.
+pub spec fn is_handed_on(
+  series: Series,
+  moment: Int,
+  exception: Exception?,
+  usual: Meeting,
+) -> Bool {
+  slot = Instant.of(moment) else return exception is none
+  some(:changed(before)) =
+    series.exceptions.get(slot) else return exception == series.exceptions.get(slot)
+  exception is some(:changed(after))
+    and after.start == (if before.start != slot { before.start } else { usual.start })
+    and after.minutes
+      == (if before.minutes != series.minutes { before.minutes } else { usual.minutes })
+    and after.title == (if before.title != series.title { before.title } else { usual.title })
 }
 
 // Whether the slot is canceled here, or is outside the series' bounds.

@@ -75,7 +75,7 @@ fn split(edit calendar: List<Series>, id: Int, meeting: MeetingArgument) -> Text
   claim rules.have_same_meetings(old calendar, calendar)
   claim rules.have_same_exceptions(old calendar, calendar)
   claim if succeeds {
-    rules.revives_nothing((old calendar)[id - 1], calendar[(old calendar).size])
+    rules.revives_nothing((old calendar)[id - 1], calendar[(old calendar).size], 0)
   }
 
   edit series = calendar[index_of(calendar, id)]
@@ -100,16 +100,19 @@ fn repattern(edit series: Series, options: Repattern) {
 }
 
 fn reschedule(edit calendar: List<Series>, id: Int, options: Reschedule) -> Text {
+  spec command = Command.reschedule(id, options)
+  claim succeeds == effects.is_allowed(command, old calendar)
+  claim if succeeds { effects.is_carried_out(command, old calendar, calendar) }
+  claim if succeeds { rules.are_kept(command, old calendar, calendar) }
+  claim if fails { identical(calendar, old calendar) }
+
   edit series = calendar[index_of(calendar, id)]
   meeting = options.starting else {
     series = rescheduling.rescheduled(series, options)
     return report.series_text(id, series)
   }
 
-  // It's a copy that's split, since the later part may yet be refused.
-  var earlier = copy series
-  later = rescheduling.rescheduled(earlier.split_off(day_for(series, meeting)), options)
-  series = earlier
+  later = rescheduling.split_and_reschedule(edit series, day_for(series, meeting), options)
   earlier_text = report.series_text(id, series)
   earlier_text + append(edit calendar, later)
 }

@@ -1,11 +1,12 @@
 // What each command does, and when it's refused. `commands.run` is proved to match.
-import ./arguments { Add, Change, Command, MeetingArgument, Repattern }
+import ./arguments { Add, Change, Command, MeetingArgument, Repattern, Reschedule }
 import ./clock { Instant }
 import ./days { Day }
+import ./pairing
 import ./pattern { Pattern }
 import ./rules
 import ./schedule { Schedule }
-import ./series { Bounds, Series, Title, agree_on, differs_only_at }
+import ./series { Bounds, Series, Title, agree_on, differs_only_at, is_handed_on }
 
 pub spec fn is_allowed(command: Command, calendar: [Series]) -> Bool {
   if command is :add(_, options) { return first_pattern(options) is not none }
@@ -22,18 +23,41 @@ spec fn is_allowed_on(command: Command, series: Series) -> Bool {
       and series.meeting_for(slot) is some(current)
       and (options.on is not none
         or Day.of(clock.local_day(current.start, schedule.offset)) is not none)
-    :split(_, meeting) => day_named(meeting, schedule) is some(cut)
-      and (any day: Day { day < cut and schedule.pattern.falls_on(day) })
-      and (any day: Day { day >= cut and schedule.pattern.falls_on(day) })
+    :split(_, meeting) => day_named(meeting, schedule) is some(cut) and can_split(cut, schedule)
     :restate(_, argument) => schedule.is_in_range_at(argument.offset)
     :repattern(_, options) => next_pattern(options, schedule.pattern) is some(pattern)
       and series.bounds.covers(Schedule { ..schedule, pattern })
-    :reschedule(_, _) => true
+    :reschedule(_, options) => match options.starting {
+      none => can_reschedule(options, series)
+      some(meeting) =>
+        day_named(meeting, schedule) is some(cut) and can_reschedule_from(cut, options, series)
+    }
     :keep(_, date) => schedule.held_slot_on(date.day) is some(slot) and series.can_keep(slot)
     :drop(_, date) => schedule.held_slot_on(date.day) is some(slot)
       and series.is_undecided(slot)
       and not series.is_canceled(slot)
   }
+}
+
+pub spec fn can_split(cut: Day, schedule: Schedule) -> Bool {
+  (any day: Day { day < cut and schedule.pattern.falls_on(day) })
+    and (any day: Day { day >= cut and schedule.pattern.falls_on(day) })
+}
+
+pub spec fn can_reschedule(options: Reschedule, series: Series) -> Bool {
+  rescheduled_pattern(options, series.schedule.pattern) is not none
+    and series.can_shift(rules.shift_of(options, series))
+}
+
+// The same for the later part of a split.
+pub spec fn can_reschedule_from(day: Day, options: Reschedule, series: Series) -> Bool {
+  opaque
+  (pattern, cut) = (series.schedule.pattern, series.schedule.slot_on(day))
+  shift = rules.shift_of(options, series)
+  can_split(day, series.schedule)
+    and rescheduled_pattern(options, pattern.between(day, pattern.until)) is not none
+    and Bounds { ..series.bounds, opens: cut }.can_shift(shift)
+    and every slot, _ in series.exceptions { slot < cut or Instant.of(slot + shift) is not none }
 }
 
 pub spec fn is_carried_out(command: Command, before: [Series], after: [Series]) -> Bool {
@@ -60,6 +84,13 @@ spec fn is_new(title: Title, options: Add, series: Series) -> Bool {
 // `added` is the series that the command put at the end of the calendar.
 spec fn is_edited(command: Command, was: Series, now: Series, added: Series?) -> Bool {
   schedule = was.schedule
+  if command is :reschedule(_, options) {
+    meeting = options.starting else return added is none and is_rescheduled(options, was, now)
+    return day_named(meeting, schedule) is some(day)
+      and added is some(made)
+      and is_rescheduled_from(day, options, was, now, made)
+  }
+
   if now.title != was.title or now.minutes != was.minutes { return false }
   if added is not none and command is not (:split(_, _) | :keep(_, _)) { return false }
   if now.bounds != was.bounds and command is not :split(_, _) { return false }
@@ -69,7 +100,7 @@ spec fn is_edited(command: Command, was: Series, now: Series, added: Series?) ->
   }
 
   match command {
-    :add(_, _) | :show | :list(_) | :held => false
+    :add(_, _) | :show | :list(_) | :held | :reschedule(_, _) => false
     :cancel(_, meeting) => slot_named(meeting, schedule) is some(slot)
       and now.is_canceled(slot)
       and differs_only_at(slot, was, now)
@@ -86,7 +117,6 @@ spec fn is_edited(command: Command, was: Series, now: Series, added: Series?) ->
     :repattern(_, options) => next_pattern(options, schedule.pattern) is some(pattern)
       and now.schedule == Schedule { ..schedule, pattern }
       and every slot: Instant { keeps_exception(slot, was, now) }
-    :reschedule(_, _) => true
     :keep(_, date) =>
       schedule.held_slot_on(date.day) is some(slot) and is_kept(slot, was, now, added)
     :drop(_, date) => schedule.held_slot_on(date.day) is some(slot)
@@ -107,7 +137,7 @@ spec fn is_changed(slot: Instant, options: Change, was: Series, now: Series) -> 
       == (options.at?.time else clock.local_time(before.start, offset))
 }
 
-spec fn is_split(cut: Instant, whole: Series, earlier: Series, later: Series) -> Bool {
+pub spec fn is_split(cut: Instant, whole: Series, earlier: Series, later: Series) -> Bool {
   every slot: Instant {
     if slot < cut {
       agree_on(slot, whole, earlier) and later.knows_nothing_of(slot)
@@ -118,7 +148,7 @@ spec fn is_split(cut: Instant, whole: Series, earlier: Series, later: Series) ->
 }
 
 // A part has the whole's title, length and clock, and all of its room on one side of the cut.
-spec fn is_part(whole: Series, piece: Series, bounds: Bounds) -> Bool {
+pub spec fn is_part(whole: Series, piece: Series, bounds: Bounds) -> Bool {
   piece.title == whole.title
     and piece.minutes == whole.minutes
     and piece.schedule.at == whole.schedule.at
@@ -132,6 +162,78 @@ spec fn keeps_exception(slot: Instant, was: Series, now: Series) -> Bool {
     or (now.is_canceled(slot) and was.is_canceled(slot))
   was_live = was.is_undecided(slot) or (was.exceptions.has(slot) and was.schedule.has(slot))
   is_same and if was_live { now.schedule.has(slot) or now.is_undecided(slot) }
+}
+
+// The series is split as by `split`, and only the later part is rescheduled.
+pub spec fn is_rescheduled_from(
+  day: Day,
+  options: Reschedule,
+  was: Series,
+  now: Series,
+  made: Series,
+) -> Bool {
+  opaque
+  (pattern, cut) = (was.schedule.pattern, was.schedule.slot_on(day))
+  is_part(was, now, Bounds { ..was.bounds, closes: cut }) and any later: Series {
+    is_split(cut, was, now, later)
+      and is_part(was, later, Bounds { ..was.bounds, opens: cut })
+      and later.schedule.pattern == pattern.between(day, pattern.until)
+      and is_rescheduled(options, later, made)
+  }
+}
+
+pub spec fn is_rescheduled(options: Reschedule, was: Series, now: Series) -> Bool {
+  opaque
+  now.title == (options.title else was.title)
+    and now.minutes == (options.minutes else was.minutes)
+    and now.schedule.at == (options.at?.time else was.schedule.at)
+    and now.schedule.offset == was.schedule.offset
+    and now.schedule.pattern == rescheduled_pattern(options, was.schedule.pattern)
+    and was.bounds.is_shifted_to(now.bounds, rules.shift_of(options, was))
+    and (every lost: Day {
+      if options.carry and heir_of(lost, was, now.schedule.pattern) is some(gained) {
+        is_carried(lost, gained, was, now)
+      }
+    })
+    and every slot: Instant {
+      is_left_on_its_day(slot, was, now)
+        or (options.carry and any lost: Day { takes_part(slot, lost, was, now.schedule) })
+    }
+}
+
+// Returns the day to which --carry hands a day's exception, if it has one and that day is free.
+pub spec fn heir_of(lost: Day, was: Series, pattern: Pattern) -> Day? {
+  gained = try pairing.replacement(lost, was.schedule.pattern, pattern)
+  (from, to) = (was.schedule.slot_on(lost), was.schedule.slot_on(gained))
+  is_free = not was.exceptions.has(to) or (was.is_canceled(from) and was.is_canceled(to))
+  if was.exceptions.has(from) and is_free { gained } else { none }
+}
+
+// Whether --carry hands the lost day's exception from or to this slot of the new schedule.
+pub spec fn takes_part(slot: Instant, lost: Day, was: Series, schedule: Schedule) -> Bool {
+  heir_of(lost, was, schedule.pattern) is some(gained)
+    and (slot == schedule.slot_on(lost) or slot == schedule.slot_on(gained))
+}
+
+// The new day has the exception. The old day stays canceled, or else is left with nothing.
+pub spec fn is_carried(lost: Day, gained: Day, was: Series, now: Series) -> Bool {
+  (from, to) = (was.schedule.slot_on(lost), now.schedule.slot_on(gained))
+  left = now.exceptions.get(now.schedule.slot_on(lost))
+  is_handed_on(was, from, now.exceptions.get(to), now.usual_meeting(to))
+    and if was.is_canceled(from) { left is some(:settled) } else { left is none }
+}
+
+// Whether a slot has the exception that its day had, or the same lack of one. A cancellation that
+// was kept applies again if its day is back.
+pub spec fn is_left_on_its_day(slot: Instant, was: Series, now: Series) -> Bool {
+  moment = slot - (now.schedule.at - was.schedule.at)
+  if Instant.of(moment) is some(before)
+      and was.exceptions.get(before) is some(:settled)
+      and now.schedule.has(slot) {
+    return now.exceptions.get(slot) is some(:canceled)
+  }
+
+  is_handed_on(was, moment, now.exceptions.get(slot), now.usual_meeting(slot))
 }
 
 spec fn is_kept(slot: Instant, was: Series, now: Series, added: Series?) -> Bool {
@@ -154,6 +256,11 @@ spec fn first_pattern(options: Add) -> Pattern? {
 
 spec fn next_pattern(options: Repattern, current: Pattern) -> Pattern? {
   current.changed(options.every.repeat, options.from?.day, options.until?.day else current.until)
+}
+
+spec fn rescheduled_pattern(options: Reschedule, current: Pattern) -> Pattern? {
+  every = options.every else return current
+  next_pattern(Repattern { every, from: none, until: none }, current)
 }
 
 spec fn day_named(meeting: MeetingArgument, schedule: Schedule) -> Day? {

@@ -1,12 +1,29 @@
 // Gives a series a new time, length, title or pattern.
 import ./arguments { Reschedule }
-import ./clock
+import ./clock { Instant }
 import ./days { Day }
+import ./effects
 import ./pairing
-import ./series { Refusal, Series }
+import ./rules
+import ./series { Bounds, Refusal, Series }
 
 // Whatever the options leave out stays as it was.
 pub fn rescheduled(was: Series, options: Reschedule) -> Series {
+  claim succeeds == effects.can_reschedule(options, was)
+  claim if succeeds { effects.is_rescheduled(options, was, result) }
+  claim if succeeds {
+    rules.revives_nothing(was, result, rules.shift_of(options, was))
+  }
+
+  claim if succeeds {
+    was.bounds.is_shifted_to(result.bounds, rules.shift_of(options, was))
+  }
+
+  claim if succeeds { result.change_count() == was.change_count() }
+  claim if succeeds and options.every is none {
+    rules.meets_on_the_same_days(was, result, rules.shift_of(options, was))
+  }
+
   var now = copy was
   now.revise(
     options.title else was.title,
@@ -20,21 +37,131 @@ pub fn rescheduled(was: Series, options: Reschedule) -> Series {
     now.repattern(pattern)
   }
 
-  if options.carry {
-    for slot, _ in was.exceptions {
-      lost = Day.of(clock.local_day(slot, was.schedule.offset)) else continue
-      gained = pairing.replacement(lost, was.schedule.pattern, now.schedule.pattern) else continue
-      carry(edit now, was, lost, gained)
+  if options.carry { carry_all(edit now, was) }
+  now
+}
+
+// Keeps the occurrences before a day, and returns the rest as a new series that's rescheduled.
+pub fn split_and_reschedule(edit series: Series, day: Day, options: Reschedule) -> Series {
+  spec was = old series
+  spec shift = rules.shift_of(options, was)
+  claim succeeds == effects.can_reschedule_from(day, options, was)
+  claim if fails { identical(series, was) }
+  claim if succeeds {
+    effects.is_rescheduled_from(day, options, was, series, result)
+  }
+
+  claim if succeeds { rules.revives_nothing(was, series, 0) }
+  claim if succeeds { rules.revives_nothing(was, result, shift) }
+  claim if succeeds {
+    rules.takes_only_what_is_given_up(was, series, result, shift)
+  }
+
+  // It's a copy that's split, since the later part may yet be refused.
+  var earlier = copy series
+  later = earlier.split_off(day)
+  spec cut = was.schedule.slot_on(day)
+  spec pattern = was.schedule.pattern
+  prove effects.can_split(day, was.schedule)
+  prove later.schedule.pattern == pattern.between(day, pattern.until)
+  prove identical(later.schedule.pattern, pattern.between(day, pattern.until))
+  prove effects.is_part(was, earlier, Bounds { ..was.bounds, closes: cut })
+  prove effects.is_part(was, later, Bounds { ..was.bounds, opens: cut })
+  prove effects.is_split(cut, was, earlier, later)
+  prove rules.shift_of(options, later) == shift
+  prove every slot: Instant {
+    later.exceptions.has(slot) == (slot >= cut and was.exceptions.has(slot))
+  }
+
+  prove effects.can_reschedule(options, later) == effects.can_reschedule_from(day, options, was)
+  prove every slot: Instant {
+    if was.rules_out(slot) { later.rules_out(slot) }
+  }
+
+  made = rescheduled(later, options)
+  prove rules.revives_nothing(later, made, shift)
+  series = earlier
+  made
+}
+
+fn carry_all(edit now: Series, was: Series) {
+  proved require now.schedule.offset == was.schedule.offset
+  proved require every slot: Instant { effects.is_left_on_its_day(slot, was, now) }
+  spec schedule = (old now).schedule
+  claim succeeds
+  claim every slot: Instant {
+    if (old now).is_canceled(slot) { now.is_canceled(slot) }
+  }
+
+  claim now.change_count() == (old now).change_count()
+  claim every lost: Day {
+    if effects.heir_of(lost, was, schedule.pattern) is some(gained) {
+      effects.is_carried(lost, gained, was, now)
     }
   }
 
-  now
+  claim every slot: Instant {
+    effects.is_left_on_its_day(slot, was, now)
+      or any lost: Day { effects.takes_part(slot, lost, was, schedule) }
+  }
+
+  for original, _ in was.exceptions {
+    invariant every lost: Day {
+      if not _rest.has(was.schedule.slot_on(lost))
+          and effects.heir_of(lost, was, schedule.pattern) is some(gained) {
+        effects.is_carried(lost, gained, was, now)
+      }
+    }
+
+    invariant every slot: Instant {
+      effects.is_left_on_its_day(slot, was, now) or any lost: Day {
+        not _rest.has(was.schedule.slot_on(lost)) and effects.takes_part(slot, lost, was, schedule)
+      }
+    }
+
+    lost = Day.of(clock.local_day(original, was.schedule.offset)) else continue
+    gained = pairing.replacement(lost, was.schedule.pattern, now.schedule.pattern) else continue
+    prove original == was.schedule.slot_on(lost)
+    prove every other: Day {
+      if pairing.replacement(other, was.schedule.pattern, schedule.pattern) == gained {
+        other == lost
+      }
+    } by {
+      pairing.pairs_are_in_order(other, lost, was.schedule.pattern, schedule.pattern)
+    }
+
+    prove effects.is_left_on_its_day(schedule.slot_on(lost), was, now)
+    prove effects.is_left_on_its_day(schedule.slot_on(gained), was, now)
+    carry(edit now, was, lost, gained)
+  }
 }
 
 // Hands the exception that's just been held on a lost day to the day that replaces it, unless that
 // has one of its own. A change is compared with the series as it `was`, since the new time may be
 // the very one that was chosen for it.
 fn carry(edit now: Series, was: Series, lost: Day, gained: Day) {
+  proved require now.schedule.offset == was.schedule.offset
+  proved require pairing.replacement(lost, was.schedule.pattern, now.schedule.pattern) == gained
+  proved require effects.is_left_on_its_day(now.schedule.slot_on(lost), was, now)
+  proved require effects.is_left_on_its_day(now.schedule.slot_on(gained), was, now)
+  claim succeeds
+  claim every slot: Instant {
+    if (old now).is_canceled(slot) { now.is_canceled(slot) }
+  }
+
+  claim now.change_count() == (old now).change_count()
+  claim if effects.heir_of(lost, was, now.schedule.pattern) is none {
+    identical(now, old now)
+  } else {
+    effects.is_carried(lost, gained, was, now)
+  }
+
+  claim every other: Instant {
+    other == now.schedule.slot_on(lost)
+      or other == now.schedule.slot_on(gained)
+      or now.exceptions.get(other) == (old now).exceptions.get(other)
+  }
+
   original = was.schedule.slot_on(lost)
   (held, slot) = (now.schedule.slot_on(lost), now.schedule.slot_on(gained))
   match (was.exceptions.get(original), now.exceptions.get(slot)) {

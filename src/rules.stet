@@ -1,5 +1,5 @@
 // The rules of NOTES.md, as they apply to a whole calendar. `commands.run` is proved to keep them.
-import ./arguments { Command }
+import ./arguments { Command, Reschedule }
 import ./clock { Instant }
 import ./series { Exception, Meeting, Series }
 
@@ -13,15 +13,23 @@ pub spec fn are_kept(command: Command, before: [Series], after: [Series]) -> Boo
 
   if target_of(command) is some(id) and before.size < after.size {
     if not (1 <= id <= before.size) { return false }
-    if not takes_only_what_is_given_up(before[id - 1], after[id - 1], after[before.size]) {
-      return false
-    }
+    (was, made) = (before[id - 1], after[before.size])
+    shift = if command is :reschedule(_, options) { shift_of(options, was) } else { 0 }
+    if not takes_only_what_is_given_up(was, after[id - 1], made, shift) { return false }
+  }
+
+  if command is :reschedule(id, options) {
+    index = if options.starting is none { id - 1 } else { before.size }
+    return 1 <= id <= before.size
+      and index < after.size
+      and (options.starting is none or revives_nothing(before[id - 1], after[id - 1], 0))
+      and revives_nothing(before[id - 1], after[index], shift_of(options, before[id - 1]))
   }
 
   // A canceled meeting comes back neither in its own series nor in a part that's split from it.
-  (every i in 0..before.size { revives_nothing(before[i], after[i]) })
+  (every i in 0..before.size { revives_nothing(before[i], after[i], 0) })
     and if command is :split(id, _) {
-      1 <= id <= before.size < after.size and revives_nothing(before[id - 1], after[before.size])
+      1 <= id <= before.size < after.size and revives_nothing(before[id - 1], after[before.size], 0)
     }
 }
 
@@ -32,6 +40,11 @@ pub spec fn target_of(command: Command) -> Int? {
     :cancel(id, _) | :change(id, _, _) | :split(id, _) | :restate(id, _) => id
     :repattern(id, _) | :reschedule(id, _) | :keep(id, _) | :drop(id, _) => id
   }
+}
+
+// Returns how much later in its day a reschedule puts each slot of a series.
+pub spec fn shift_of(options: Reschedule, series: Series) -> Int {
+  if options.at is some(at) { at.time - series.schedule.at } else { 0 }
 }
 
 // Whether every series still has its number, and all but one are just as they were.
@@ -59,19 +72,36 @@ pub spec fn have_same_exceptions(a: [Series], b: [Series]) -> Bool {
   }
 }
 
-// Whether every slot that `earlier` has canceled or split off is ruled out in `later` too.
-pub spec fn revives_nothing(earlier: Series, later: Series) -> Bool {
+// Whether each slot has a meeting in `later`, `shift` minutes on, exactly if it has in `earlier`.
+pub spec fn meets_on_the_same_days(earlier: Series, later: Series, shift: Int) -> Bool {
+  every moment: Int { meets_at(earlier, moment) == meets_at(later, moment + shift) }
+}
+
+spec fn meets_at(series: Series, moment: Int) -> Bool {
+  Instant.of(moment) is some(slot) and series.meeting_for(slot) is not none
+}
+
+// Whether every slot that `earlier` has canceled or split off is ruled out in `later` too, where
+// it's `shift` minutes later.
+pub spec fn revives_nothing(earlier: Series, later: Series, shift: Int) -> Bool {
   every slot: Instant {
-    if earlier.rules_out(slot) { later.rules_out(slot) and later.meeting_for(slot) is none }
+    if earlier.rules_out(slot) and Instant.of(slot + shift) is some(same) {
+      later.rules_out(same) and later.meeting_for(same) is none
+    }
   }
 }
 
 // Whether a series that's made from another could only ever meet at slots which the other has just
 // given up, or where one of its meetings was moved to. So no pattern can take it over a meeting
-// that the other has canceled, or cancels later.
-pub spec fn takes_only_what_is_given_up(was: Series, now: Series, made: Series) -> Bool {
+// that the other has canceled, or cancels later. In `made`, each slot is `shift` minutes later.
+pub spec fn takes_only_what_is_given_up(
+  was: Series,
+  now: Series,
+  made: Series,
+  shift: Int,
+) -> Bool {
   every slot: Instant {
-    made.rules_out(slot)
+    (if Instant.of(slot + shift) is some(same) { made.rules_out(same) })
       or (now.rules_out(slot) and not was.rules_out(slot))
       or any other: Instant {
         was.exceptions.get(other) is some(:changed(moved)) and moved.start == slot

@@ -252,6 +252,8 @@ pub fn Series.repattern(edit self, pattern: Pattern) {
         and @exceptions.get(slot) == :canceled)
   }
 
+  claim @change_count() == (old self).change_count()
+
   // No exception stops applying without being reported.
   claim every slot, _ in old @exceptions {
     if (old @schedule).has(slot) and not @schedule.has(slot) { @is_undecided(slot) }
@@ -277,6 +279,7 @@ pub fn Series.revise(edit self, title: Title, minutes: Minutes, at: TimeOfDay) {
     @title == title and @minutes == minutes and @schedule == Schedule { ..old @schedule, at }
   }
 
+  claim @change_count() == (old self).change_count()
   claim if succeeds { (old @bounds).is_shifted_to(@bounds, minutes_later) }
   claim if succeeds {
     every slot: Instant {
@@ -426,6 +429,13 @@ pub spec fn is_handed_on(
     and after.minutes
       == (if before.minutes != series.minutes { before.minutes } else { usual.minutes })
     and after.title == (if before.title != series.title { before.title } else { usual.title })
+}
+
+// Counts the changed meetings, held or not.
+pub spec fn Series.change_count(self) -> Int { count_changes(@exceptions) }
+
+spec fn count_changes(exceptions: Map<Instant, Exception>) -> Int {
+  exceptions.values().count(exception => exception is :changed(_))
 }
 
 // Whether the slot is canceled here, or is outside the series' bounds.

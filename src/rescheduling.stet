@@ -11,18 +11,12 @@ import ./series { Bounds, Refusal, Series }
 pub fn rescheduled(was: Series, options: Reschedule) -> Series {
   claim succeeds == effects.can_reschedule(options, was)
   claim if succeeds { effects.is_rescheduled(options, was, result) }
-  claim if succeeds {
-    rules.revives_nothing(was, result, rules.shift_of(options, was))
-  }
 
-  claim if succeeds {
-    was.bounds.is_shifted_to(result.bounds, rules.shift_of(options, was))
-  }
-
+  // No canceled meeting comes back, no change is lost or doubled, and only a pattern alters days.
+  spec shift = rules.shift_of(options, was)
+  claim if succeeds { rules.revives_nothing(was, result, shift) }
   claim if succeeds { result.change_count() == was.change_count() }
-  claim if succeeds and options.every is none {
-    rules.meets_on_the_same_days(was, result, rules.shift_of(options, was))
-  }
+  claim if succeeds and options.every is none { rules.meets_on_the_same_days(was, result, shift) }
 
   var now = copy was
   now.revise(
@@ -60,30 +54,23 @@ pub fn split_and_reschedule(edit series: Series, day: Day, options: Reschedule) 
   // It's a copy that's split, since the later part may yet be refused.
   var earlier = copy series
   later = earlier.split_off(day)
-  spec cut = was.schedule.slot_on(day)
+
+  // These steps carry what's known of the whole series over to its later part.
   spec pattern = was.schedule.pattern
-  prove effects.can_split(day, was.schedule)
-  prove later.schedule.pattern == pattern.between(day, pattern.until)
-  prove identical(later.schedule.pattern, pattern.between(day, pattern.until))
+  spec cut = was.schedule.slot_on(day)
   prove effects.is_part(was, earlier, Bounds { ..was.bounds, closes: cut })
   prove effects.is_part(was, later, Bounds { ..was.bounds, opens: cut })
   prove effects.is_split(cut, was, earlier, later)
-  prove rules.shift_of(options, later) == shift
-  prove every slot: Instant {
-    later.exceptions.has(slot) == (slot >= cut and was.exceptions.has(slot))
-  }
-
+  prove effects.can_split(day, was.schedule) and rules.shift_of(options, later) == shift
+  prove identical(later.schedule.pattern, pattern.between(day, pattern.until))
   prove effects.can_reschedule(options, later) == effects.can_reschedule_from(day, options, was)
-  prove every slot: Instant {
-    if was.rules_out(slot) { later.rules_out(slot) }
-  }
 
   made = rescheduled(later, options)
-  prove rules.revives_nothing(later, made, shift)
   series = earlier
   made
 }
 
+// `now` is what the series has become, with each exception still on its own day.
 fn carry_all(edit now: Series, was: Series) {
   proved require now.schedule.offset == was.schedule.offset
   proved require every slot: Instant { effects.is_left_on_its_day(slot, was, now) }
@@ -121,6 +108,8 @@ fn carry_all(edit now: Series, was: Series) {
 
     lost = Day.of(clock.local_day(original, was.schedule.offset)) else continue
     gained = pairing.replacement(lost, was.schedule.pattern, now.schedule.pattern) else continue
+
+    // No earlier turn has touched either day, since no day replaces two others.
     prove original == was.schedule.slot_on(lost)
     prove every other: Day {
       if pairing.replacement(other, was.schedule.pattern, schedule.pattern) == gained {

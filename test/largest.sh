@@ -23,6 +23,15 @@ for pattern in day 'month on the 2nd Tue'; do
   "$PROGRAM" cal show > out
   grep -q 'Mon 9000-01-13 canceled' out
 
+  cp cal later
+  "$PROGRAM" later reschedule 2 --starting 8000-01-01 --at 10:00 --title Talofa > out
+  grep -q 'Mon 9000-01-13 canceled' out
+  "$PROGRAM" later reschedule 3 --every 'week on Fri' --carry > out 2> err
+  case $pattern in
+    day) grep -q 'held: Mon 9000-01-13 canceled' out ;;
+    *) grep -q '#[0-9]* Fri 9000-01-17 canceled' out ;;
+  esac
+
   "$PROGRAM" cal repattern 2 --every 'week on Fri' > out 2> err
   "$PROGRAM" cal keep 2 9000-02-10 > out 2> err
   "$PROGRAM" cal drop 2 9000-03-10 > out 2> err

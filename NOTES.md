@@ -1,7 +1,7 @@
 # Notes
 
 ## Open questions about the spec
-None.
+- **May a new time be refused at the very edge of the years?** Taken as yes, in one case. A restate can carry a held exception, or the date of a split, outside the years 0001 to 9998. If a new time on that date is an instant that the file can't hold, `reschedule` exits with 1, so that no exception or limit is lost. The alternative is to widen the range of instants in the file.
 
 ## Rules that must always hold
 1. Splitting a series leaves every meeting at the same instant. None is lost and none is doubled.

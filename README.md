@@ -1,6 +1,6 @@
 # splitter
 
-Edits binary calendars of repeating meetings, whose cancellations and changes are identified by occurrence number. It splits a series, changes its pattern or restates it at another fixed clock offset, and renumbers the exceptions so that each stays on the right day.
+Edits binary calendars of repeating meetings, whose cancellations and changes are identified by occurrence number. It splits a series, reschedules it, changes its pattern or restates it at another fixed clock offset, and renumbers the exceptions so that each stays on the right day.
 
 Build it with `stet release -o out/splitter`, and put `out` on your PATH.
 
@@ -47,6 +47,7 @@ Each follows `splitter CALENDAR`, and has its own `--help`. A MEETING is an occu
 | `split SERIES MEETING` | Starts a new series at that occurrence, or at any date |
 | `restate SERIES OFFSET` | Puts a series on another clock |
 | `repattern SERIES --every PATTERN` | Changes a series' days. It also takes `--from` and `--until` |
+| `reschedule SERIES` | Gives a series a new `--at`, `--minutes`, `--title` or `--every`. It also takes `--starting` and `--carry` |
 | `held` | Prints the exceptions that no longer fit, and need a decision |
 | `keep SERIES DATE` | Accepts a held exception. A changed meeting becomes a series of its own |
 | `drop SERIES DATE` | Forgets a held change. A cancellation can't be dropped |
@@ -57,16 +58,39 @@ The exit code is 0 for success, 1 for an edit that's refused, 2 for a wrong comm
 
 A calendar file is the bytes `RASC`, a big-endian CRC-32 of the rest, and then the records of [src/calendar_file.stet](src/calendar_file.stet) in Stet's binary encoding.
 
+## Rescheduling
+From June, a Tuesday call is on Wednesdays at 10:00, and its cancellation goes along.
+
+    $ splitter calls.cal add Call --from 2027-05-18 --until 2027-06-30 --every 'week on Tue' --at 09:00 --offset +13:00 > /dev/null
+    $ splitter calls.cal cancel 1 2027-06-08 > /dev/null
+    $ splitter calls.cal reschedule 1 --starting 2027-06-01 --every 'week on Wed' --at 10:00 --carry
+    series 1: Call
+      every week on Tue at 09:00 +13:00 for 60 min
+      from Tue 2027-05-18 until Mon 2027-05-31, 2 occurrences
+    series 2: Call
+      every week on Wed at 10:00 +13:00 for 60 min
+      from Tue 2027-06-01 until Wed 2027-06-30, 5 occurrences
+      #2 Wed 2027-06-09 canceled
+
+Give at least one of `--at`, `--minutes`, `--title` and `--every`. Whatever is left out stays. If any step is refused, nothing is saved.
+- `--starting MEETING` first splits the series, as `split` does, and only the new one is rescheduled.
+- `--at`, `--minutes` and `--title` become the series' own. Every occurrence and every exception keeps its day. A changed meeting keeps a start, length or title that differed from the series', and follows it in the rest.
+- `--every` works as in `repattern`, so exceptions that stop fitting are held.
+- `--carry` needs a weekly or monthly `--every`. In each of its weeks or months that loses as many days as it gains, they pair off in order of date, and a lost day's exception goes to the gained day. A cancellation's old day stays canceled too. If the gained day has an exception already, that one applies and the other is held, unless both are cancellations. What was held before isn't carried.
+
 ## What's proved
 Of every command, on every calendar:
 - A split or a restate leaves the whole calendar's meetings and exceptions as they were. None moves, is lost or is doubled.
 - A command touches no series but the one that it names, and no series' number changes. One that's refused, or that only prints, changes nothing.
-- A canceled meeting never comes back in its series, and no pattern can bring it back in a series that a split or a keep has made from that one. That leaves out series which an earlier version kept. Someone can still move another meeting to its time, or add one there.
+- A canceled meeting never comes back in its series, even at a new time of day, and no pattern can bring it back in a series that a split or a keep has made from that one. That leaves out series which an earlier version kept. Someone can still put another meeting at its time, by changing, adding or rescheduling that one.
 - Each command makes its own edit, and is refused exactly when [src/effects.stet](src/effects.stet) says. Among those:
   - Canceling, changing, keeping or dropping a meeting touches no other. A change alters only what its options name. None of them alters the series' pattern or clock.
   - Both parts of a split keep the series' title, length and clock. Only a split or a keep limits how far a later pattern may reach.
   - A split is refused only if a part would have no occurrences. A restate is refused only if the series' first or last day would leave the years 0001 to 9998.
-  - A new pattern keeps every exception on its day. Each one that stops fitting needs a decision.
+  - A new pattern keeps every exception on its day, unless it's carried. Each one that stays and stops fitting needs a decision.
+  - Rescheduling alters no occurrence before `--starting`, and leaves a series just the days that it could use before. Without `--every`, it adds and loses no meeting.
+  - Rescheduling loses no exception and doubles no change. Each stays on its day or, with `--carry` alone, goes to the day that replaces it, as [Rescheduling](#rescheduling) says. A changed meeting keeps what was chosen for it, and follows the series in the rest.
+  - A lost day is replaced exactly when its week or month gains as many days as it loses. They pair off in order of date, and no day replaces two.
   - Keeping a held change makes a series with that meeting, and no room for another. Keeping a cancellation makes none.
 - The count of exceptions that need a decision is above zero exactly when there's one. If it is, a command that's carried out writes a reminder to standard error, even when its output is lost.
 - Every series has at least one occurrence, and each of its exceptions is for a meeting at the series' time of day.
@@ -82,7 +106,7 @@ The proofs begin once the command line has been parsed, and end at the bytes tha
 The checksum, that each exception's number has a meeting, that each series has an occurrence, and that its pattern and its exceptions fit the limits that splits and keeps have set, and its time of day. A file that fails is refused.
 
 ## What's only tested
-- That a pattern gives the days that its words say, that a new one keeps to the same weeks or months, and that individual meetings are written only where no monthly pattern fits. Examples, searches and a plain model check these.
+- That a pattern gives the days that its words say, that a new one keeps to the same weeks or months, that a restate moves the start of its weeks, and that individual meetings are written only where no monthly pattern fits. Examples, searches and a plain model check these.
 - The command line, and all that's printed, including the words of the reports of held exceptions. Generated runs of edits are compared with the model.
 - That a calendar which an earlier version saved still has the same meetings. One is kept in [src/golden](src/golden).
 - That damage to a file shows in its checksum.

@@ -72,7 +72,7 @@ pub fn agenda_text(calendar: [Series], options: Listing) -> Text {
   text
 }
 
-// The day that begins a week only matters if some weeks are skipped.
+// The day that begins a week only affects which days meet if some weeks are skipped.
 fn week_start_note(pattern: Pattern) -> Text {
   :weekly(interval, weekdays) = pattern.repeat else return ""
   start = Weekday.of(pattern.anchor)

@@ -1,17 +1,19 @@
 # Notes
 
 ## Open questions about the spec
-- **May a new time be refused at the very edge of the years?** Taken as yes, in one case. A restate can carry a held exception, or the date of a split, outside the years 0001 to 9998. If a new time on that date is an instant that the file can't hold, `reschedule` exits with 1, so that no exception or limit is lost. The alternative is to widen the range of instants in the file.
+- **If an ended series is lengthened, is a day whose cancellation `end` cleared away still canceled?** Taken as yes, since a canceled meeting never comes back (rule 3). So `end` stops reporting those cancellations but keeps them in the file, as `keep` does, and `show` has one again once the series meets on its day. The alternative is to forget them, and to make that an exception to rule 3.
 
 ## Rules that must always hold
 1. Splitting a series leaves every meeting at the same instant. None is lost and none is doubled.
 2. Restating a series at another offset leaves every meeting at the same instant, even where no monthly pattern gives the shifted dates.
 3. A canceled meeting never comes back, whatever is done to its series afterward. Its cancellation goes with it to a new time, and outlasts every later pattern.
 4. An exception stays with the meeting that it was made for, however the meetings are renumbered, unless `--carry` hands it to the meeting that replaces that one.
-5. An exception that no longer fits a changed pattern, and isn't carried, is kept, and reported until someone decides about it.
+5. An exception that no longer fits a changed pattern, and isn't carried, is kept, and reported until someone decides about it. Ending a series decides about its cancellations after the new last day.
 6. A command that's refused or interrupted never leaves a calendar half changed, and a damaged calendar is never written over.
 7. Rescheduling alters no occurrence before `--starting`. Without `--every`, it adds and loses no meeting.
 8. Rescheduling never loses an exception or applies a change twice. Each stays on its day, or is carried to exactly one meeting, and only when `--carry` asks for it.
+9. Ending a series alters no occurrence up to its new last day, and no other series.
+10. Ending a series never loses a changed meeting: it still applies, or it's held.
 
 ## Other rules
 - Dates are in the years 0001 to 9998, times are whole minutes, and offsets are from -23:59 to +23:59. A restate can carry a held exception up to two days outside those years, and `keep` and `drop` take that date. A held change whose new date is outside them can be dropped, but not kept on that clock.
@@ -24,15 +26,18 @@
 - Intervals are counted from the first meeting, and weeks begin on Monday. Restating moves the start of the week along with the meetings.
 - A new pattern with the same interval keeps to the same days, weeks or months in turn, unless `--from` is given. Individual meetings have no interval, so their new pattern starts afresh.
 - Every series has at least one occurrence, so an edit that would leave none is refused, and so is a file with such a series.
-- A meeting that has been moved belongs to its original day, in a split, under a new pattern and when it's carried.
+- A meeting that has been moved belongs to its original day, in a split, under a new pattern, when it's carried and when its series is ended.
 - After a split, neither part's pattern can reach past the split's date. A part can take any time of day, and may then use just the days that it could before, on its own clock.
 - Restating uses any monthly pattern that gives exactly the shifted dates up to the series' end, and prefers one like the original. If the original's interval doesn't fit, it takes the longest that does. A series with one meeting stays monthly only if its own interval fits. Two or more individual meetings become monthly again when a later shift allows it.
 - A daily or weekly pattern stays one when it's restated, unless it counts from the very edge of the years and its interval is thousands of years. Then its meetings are written individually.
 - Rescheduling keeps each occurrence and each exception on its day, on the series' clock, whether the exception applies, is held or was kept.
+- `reschedule` refuses a new time that the file can't hold. That takes an exception, or a split's date, which a restate has carried outside the years 0001 to 9998.
 - A changed meeting, held or not, follows a rescheduled series in each of its start, length and title that was the series' own before the command. It keeps the others.
 - `--carry` pairs the lost and gained days of each week or month of the new pattern in order of date, if there are as many of each. Canceled days count. An exception that was already held isn't carried.
 - A carried cancellation leaves its old day canceled, as after `keep`, and a carried change leaves nothing there. If the new day has an exception, that one applies and the other is held, but a cancellation is still carried to a canceled day.
-- A held exception applies again by itself if a later pattern has its day. So does a cancellation that was kept.
+- A series can be ended on any day from its first occurrence to its present last day, and can be lengthened afterward as far as it could before.
+- Ending a series clears away its later cancellations, whether they applied or were held, and holds its later changes. Exceptions up to the last day stay as they are.
+- A held exception applies again by itself if a later pattern has its day. So does a cancellation that was kept, or that `end` cleared away.
 - A held change isn't among the meetings that `list` prints. Once it's kept as its own series, its original day counts as canceled.
 - A kept meeting's series can't be given more days, since they could cover a canceled meeting. The meeting can still be changed, canceled, restated or rescheduled. A series that an earlier version kept has no such limit, as nothing in the file marks it.
 - While any exception needs a decision, every command that's carried out says so on standard error, even if its output is lost.

@@ -19,8 +19,10 @@ pub type Command =
   | split(series: Int, meeting: MeetingArgument)  // start a new series at this number or date
   // put a series on another clock, at the same instants
   | restate(series: Int, offset: OffsetArgument)
-  | repattern(series: Int, Repattern)  // change the days on which a series meets
+  | repattern(series: Int, Repattern)    // change the days on which a series meets
   | reschedule(series: Int, Reschedule)  // give a series a new time, length, title or days
+  // end a series on this number or date, clear later cancellations and hold later changes
+  | end(series: Int, meeting: MeetingArgument)
   | held  // print the exceptions that no longer fit, and need a decision
   // accept a held exception, so a change becomes its own series
   | keep(series: Int, date: HeldDayArgument)

@@ -37,6 +37,8 @@ pub fn run(edit calendar: List<Series>, command: Command) -> Outcome {
     :repattern(id, options) =>
       edit_series(edit calendar, id, (edit series) => repattern(edit series, options))
     :reschedule(id, options) => reschedule(edit calendar, id, options)
+    :end(id, meeting) =>
+      edit_series(edit calendar, id, (edit series) => series.end_on(day_for(series, meeting)))
     :held => report.held_text(calendar)
     :keep(id, date) => keep(edit calendar, id, date)
     :drop(id, date) =>

@@ -32,6 +32,9 @@ spec fn is_allowed_on(command: Command, series: Series) -> Bool {
       some(meeting) =>
         day_named(meeting, schedule) is some(cut) and can_reschedule_from(cut, options, series)
     }
+    :end(_, meeting) => day_named(meeting, schedule) is some(last)
+      and last <= schedule.pattern.until
+      and any day: Day { day <= last and schedule.pattern.falls_on(day) }
     :keep(_, date) => schedule.held_slot_on(date.day) is some(slot) and series.can_keep(slot)
     :drop(_, date) => schedule.held_slot_on(date.day) is some(slot)
       and series.is_undecided(slot)
@@ -95,7 +98,7 @@ spec fn is_edited(command: Command, was: Series, now: Series, added: Series?) ->
   if added is not none and command is not (:split(_, _) | :keep(_, _)) { return false }
   if now.bounds != was.bounds and command is not :split(_, _) { return false }
   if now.schedule != schedule
-      and command is not (:split(_, _) | :restate(_, _) | :repattern(_, _)) {
+      and command is not (:split(_, _) | :restate(_, _) | :repattern(_, _) | :end(_, _)) {
     return false
   }
 
@@ -117,6 +120,7 @@ spec fn is_edited(command: Command, was: Series, now: Series, added: Series?) ->
     :repattern(_, options) => next_pattern(options, schedule.pattern) is some(pattern)
       and now.schedule == Schedule { ..schedule, pattern }
       and every slot: Instant { keeps_exception(slot, was, now) }
+    :end(_, meeting) => day_named(meeting, schedule) is some(last) and is_ended(last, was, now)
     :keep(_, date) =>
       schedule.held_slot_on(date.day) is some(slot) and is_kept(slot, was, now, added)
     :drop(_, date) => schedule.held_slot_on(date.day) is some(slot)
@@ -234,6 +238,24 @@ pub spec fn is_left_on_its_day(slot: Instant, was: Series, now: Series) -> Bool 
   }
 
   is_handed_on(was, moment, now.exceptions.get(slot), now.usual_meeting(slot))
+}
+
+// Up to the last day, nothing changes. After it there's no occurrence, each cancellation has been
+// decided about, and each change needs a decision.
+spec fn is_ended(last: Day, was: Series, now: Series) -> Bool {
+  pattern = was.schedule.pattern
+  now.schedule == Schedule { ..was.schedule, pattern: pattern.between(pattern.from, last) }
+    and every slot: Instant {
+      if clock.local_day(slot, was.schedule.offset) <= last {
+        agree_on(slot, was, now)
+      } else {
+        not now.schedule.has(slot) and match was.exceptions.get(slot) {
+          none => not now.exceptions.has(slot)
+          some(:canceled | :settled) => now.is_canceled(slot) and not now.is_undecided(slot)
+          some(change) => now.exceptions.get(slot) == change and now.is_undecided(slot)
+        }
+      }
+    }
 }
 
 spec fn is_kept(slot: Instant, was: Series, now: Series, added: Series?) -> Bool {

@@ -38,7 +38,7 @@ pub spec fn target_of(command: Command) -> Int? {
   match command {
     :add(_, _) | :show | :list(_) | :held => none
     :cancel(id, _) | :change(id, _, _) | :split(id, _) | :restate(id, _) => id
-    :repattern(id, _) | :reschedule(id, _) | :keep(id, _) | :drop(id, _) => id
+    :repattern(id, _) | :reschedule(id, _) | :end(id, _) | :keep(id, _) | :drop(id, _) => id
   }
 }
 

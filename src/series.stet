@@ -12,8 +12,8 @@ pub type Minutes = Int where it >= 1, "has to be 1 or more"
 
 pub data Meeting { title: Title, start: Instant, minutes: Minutes }
 
-// `settled` is a held cancellation that someone has decided about. It's no longer reported, but it
-// stays in case its day comes back.
+// `settled` is a held cancellation that someone has decided about, by keeping it or by ending its
+// series. It's no longer reported, but it stays in case its day comes back.
 pub type Exception = canceled | settled | changed(Meeting)
 
 // The stretch of time that a split or a keep has left to a series. Its slots never leave it, or
@@ -57,6 +57,8 @@ pub table Refusal  | message: Str {
   meeting_canceled | "that meeting is canceled, and a canceled meeting never comes back"
   empty_part       | "a split has to leave an occurrence on each side"
   out_of_bounds    | "a pattern can't reach past where its series was split, or past a kept meeting"
+  ends_too_soon    | "ending the series on that day would leave it no occurrence"
+  ends_too_late    | "that day is after the series' last day"
   not_held         | "no exception for that day is waiting for a decision"
   out_of_range     | "that needs a date outside the years 0001 to 9998"
 }
@@ -268,6 +270,21 @@ pub fn Series.repattern(edit self, pattern: Pattern) {
   }
 
   @schedule = schedule
+}
+
+// Makes a day the series' last. The changes after it are held. The cancellations are settled and
+// not removed, so that their meetings don't come back if the series is lengthened.
+pub fn Series.end_on(edit self, day: Day) {
+  if day > @schedule.pattern.until { fail Refusal.ends_too_late }
+  pattern = @schedule.pattern.between(@schedule.pattern.from, day)
+  if not pattern.has_meetings() { fail Refusal.ends_too_soon }
+
+  last = @schedule.slot_on(day)
+  for slot, edit exception in @exceptions {
+    if slot > last and exception is :canceled { exception = :settled }
+  }
+
+  @schedule.pattern = pattern
 }
 
 // Gives the series a new title, length and time of day. The bounds and the exceptions move by as

@@ -818,6 +818,8 @@ type Action =
   | restate(Zone)
   | repattern(Rule, days_added_before: Nudge?, days_added_after: Nudge?)
   | reschedule(Revision)
+  | end
+  | end_on(days_from_meeting: Nudge)
   | keep
   | drop
 
@@ -881,6 +883,11 @@ fn take_step(edit calendar: List<Plain>, step: Step) -> (Text, Bool) {
       (command, series.follow(rule, first, last))
     }
     :reschedule(revision) => reschedule(edit calendar, id, instant, revision)
+    :end => ("end {id} {meeting}", series.end(instant))
+    :end_on(day_count) => {
+      last = instant + day_count * minutes_per_day
+      ("end {id} {model.date_at(last, series.zone)}", series.end(last))
+    }
     :keep | :drop => decide(edit calendar, id, step)
   }
 }
@@ -1016,7 +1023,7 @@ test "any run of edits agrees with a plain list of instants" (rule: Rule, steps:
   expect_agreement(rule, steps)
 }
 
-// Generated runs seldom line up the steps of the next two tests, so these try every case.
+// Generated runs seldom line up the steps of the next three tests, so these try every case.
 test "a new pattern keeps to the same days, weeks or months after a split and a restate"
     with scenarios {
   rule = each(Rule.all.filter(other => other.interval > 1))
@@ -1041,6 +1048,18 @@ test "each part of a split can reach the split on any clock, and no further" wit
     Step { series: 1, action: :repattern(:every_day, 1, none) },
     Step { series: 0, action: :repattern(:every_day, 1, 0) },
     Step { series: 1, action: :repattern(:every_day, 0, 1) },
+  ])
+}
+
+test "any pattern is ended around its exceptions on any clock, and then lengthened" with scenarios {
+  rule = each(Rule.all)
+  expect_agreement(rule, [
+    Step { choice: 1, action: :cancel },
+    Step { choice: 2, action: :change(Alteration { days: -40 }) },
+    Step { action: :restate(each(Zone.all)) },
+    Step { choice: 1, action: :end_on(each(-1, 0, 1)) },
+    Step { action: :restate(:apia) },
+    Step { action: :repattern(rule, none, 40) },
   ])
 }
 

@@ -196,6 +196,18 @@ pub fn Plain.split(edit self, cut: Int) -> Plain {
   later
 }
 
+// Returns false, and changes nothing, if no meeting would be left or the series ends earlier.
+pub fn Plain.end(edit self, last: Int) -> Bool {
+  if not (@instants[0] <= last <= @last) { return false }
+  @last = last
+  @instants.retain(instant => instant <= last)
+  for instant in @notes.keys() {
+    if instant > last and @notes[instant] == :canceled { @notes[instant] = :decided }
+  }
+
+  true
+}
+
 // What `reschedule` is asked for. Whatever is left out stays.
 pub data Plan { at: Int?, minutes: Int?, title: Text?, rule: Rule?, carry: Bool }
 

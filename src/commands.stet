@@ -37,8 +37,7 @@ pub fn run(edit calendar: List<Series>, command: Command) -> Outcome {
     :repattern(id, options) =>
       edit_series(edit calendar, id, (edit series) => repattern(edit series, options))
     :reschedule(id, options) => reschedule(edit calendar, id, options)
-    :end(id, meeting) =>
-      edit_series(edit calendar, id, (edit series) => series.end_on(day_for(series, meeting)))
+    :end(id, meeting) => end(edit calendar, id, meeting)
     :held => report.held_text(calendar)
     :keep(id, date) => keep(edit calendar, id, date)
     :drop(id, date) =>
@@ -117,6 +116,16 @@ fn reschedule(edit calendar: List<Series>, id: Int, options: Reschedule) -> Text
   later = rescheduling.split_and_reschedule(edit series, day_for(series, meeting), options)
   earlier_text = report.series_text(id, series)
   earlier_text + append(edit calendar, later)
+}
+
+fn end(edit calendar: List<Series>, id: Int, meeting: MeetingArgument) -> Text {
+  spec command = Command.end(id, meeting)
+  claim succeeds == effects.is_allowed(command, old calendar)
+  claim if succeeds { effects.is_carried_out(command, old calendar, calendar) }
+  claim if succeeds { rules.are_kept(command, old calendar, calendar) }
+  claim if fails { identical(calendar, old calendar) }
+
+  edit_series(edit calendar, id, (edit series) => series.end_on(day_for(series, meeting)))
 }
 
 fn keep(edit calendar: List<Series>, id: Int, date: HeldDayArgument) -> Text {

@@ -243,6 +243,7 @@ pub spec fn is_left_on_its_day(slot: Instant, was: Series, now: Series) -> Bool 
 // Up to the last day, nothing changes. After it there's no occurrence, each cancellation has been
 // decided about, and each change needs a decision.
 spec fn is_ended(last: Day, was: Series, now: Series) -> Bool {
+  opaque
   pattern = was.schedule.pattern
   now.schedule == Schedule { ..was.schedule, pattern: pattern.between(pattern.from, last) }
     and every slot: Instant {

@@ -275,6 +275,24 @@ pub fn Series.repattern(edit self, pattern: Pattern) {
 // Makes a day the series' last. The changes after it are held. The cancellations are settled and
 // not removed, so that their meetings don't come back if the series is lengthened.
 pub fn Series.end_on(edit self, day: Day) {
+  spec was = old self
+  claim succeeds
+    == (day <= was.schedule.pattern.until
+      and any other: Day { other <= day and was.schedule.pattern.falls_on(other) })
+
+  // No occurrence up to that day is altered.
+  claim every slot: Instant {
+    if clock.local_day(slot, was.schedule.offset) <= day { agree_on(slot, was, self) }
+  }
+
+  // No changed meeting is lost. It still applies, or it needs a decision.
+  claim every slot: Instant {
+    if was.exceptions.get(slot) is some(:changed(meeting)) {
+      @exceptions.get(slot) == :changed(meeting)
+        and (@meeting_for(slot) == meeting or @is_undecided(slot))
+    }
+  }
+
   if day > @schedule.pattern.until { fail Refusal.ends_too_late }
   pattern = @schedule.pattern.between(@schedule.pattern.from, day)
   if not pattern.has_meetings() { fail Refusal.ends_too_soon }

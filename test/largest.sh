@@ -23,6 +23,15 @@ for pattern in day 'month on the 2nd Tue'; do
   "$PROGRAM" cal show > out
   grep -q 'Mon 9000-01-13 canceled' out
 
+  cp cal ended
+  "$PROGRAM" ended end 2 9998-12-28 > out
+  [ "$(meetings ended)" = "$before" ]
+  "$PROGRAM" ended end 2 8999-12-31 > out 2> err
+  grep -q 'until Tue 8999-12-31' out
+  grep -q '2 exceptions held' err
+  "$PROGRAM" ended repattern 2 --every day --until 9998-12-28 > out
+  grep -q '#[0-9]* Mon 9000-01-13 canceled' out
+
   cp cal later
   "$PROGRAM" later reschedule 2 --starting 8000-01-01 --at 10:00 --title Talofa > out
   grep -q 'Mon 9000-01-13 canceled' out

@@ -1,6 +1,6 @@
 # splitter
 
-Edits binary calendars of repeating meetings, whose cancellations and changes are identified by occurrence number. It splits a series, reschedules it, changes its pattern or restates it at another fixed clock offset, and renumbers the exceptions so that each stays on the right day.
+Edits binary calendars of repeating meetings, whose cancellations and changes are identified by occurrence number. It splits a series, reschedules it, ends it early, changes its pattern or restates it at another fixed clock offset, and renumbers the exceptions so that each stays on the right day.
 
 Build it with `stet release -o out/splitter`, and put `out` on your PATH.
 
@@ -48,6 +48,7 @@ Each follows `splitter CALENDAR`, and has its own `--help`. A MEETING is an occu
 | `restate SERIES OFFSET` | Puts a series on another clock |
 | `repattern SERIES --every PATTERN` | Changes a series' days. It also takes `--from` and `--until` |
 | `reschedule SERIES` | Gives a series a new `--at`, `--minutes`, `--title` or `--every`. It also takes `--starting` and `--carry` |
+| `end SERIES MEETING` | Ends a series on that occurrence, or on any date |
 | `held` | Prints the exceptions that no longer fit, and need a decision |
 | `keep SERIES DATE` | Accepts a held exception. A changed meeting becomes a series of its own |
 | `drop SERIES DATE` | Forgets a held change. A cancellation can't be dropped |
@@ -78,6 +79,27 @@ Give at least one of `--at`, `--minutes`, `--title` and `--every`. Whatever is l
 - `--every` works as in `repattern`, so exceptions that stop fitting are held.
 - `--carry` needs a weekly or monthly `--every`. In each of its weeks or months that loses as many days as it gains, they pair off in order of date, and a lost day's exception goes to the gained day. A cancellation's old day stays canceled too. If the gained day has an exception already, that one applies and the other is held, unless both are cancellations. What was held before isn't carried.
 
+## Ending a series
+A Tuesday call stops in the middle of June. A later cancellation is cleared away, and a later change is held.
+
+    $ splitter june.cal add Call --from 2027-05-18 --until 2027-06-30 --every 'week on Tue' --at 09:00 --offset +13:00 > /dev/null
+    $ splitter june.cal cancel 1 2027-06-22 > /dev/null
+    $ splitter june.cal change 1 2027-06-29 --title Budget > /dev/null
+    $ splitter june.cal end 1 2027-06-15
+    series 1: Call
+      every week on Tue at 09:00 +13:00 for 60 min
+      from Tue 2027-05-18 until Tue 2027-06-15, 5 occurrences
+      held: Tue 2027-06-29 changed to Tue 2027-06-29 09:00 +13:00, 60 min, Budget
+    splitter: 1 exception held for a decision
+
+That day becomes the series' last, and the later occurrences go. The pattern, first day, time, length and title stay, and a series of individual meetings keeps those up to that day.
+- Cancellations after that day, whether they applied or were held, are no longer mentioned by `show`, `held` or the reminder.
+- A changed meeting after that day is held. A moved meeting counts by its original day.
+- Exceptions up to that day, held or not, stay as they are.
+- It's refused if there's no such series or occurrence number, if no occurrence would be left, or if the day is after the series' present last day.
+
+If the calls start up again, `repattern --every PATTERN --until DATE` lengthens the series. A canceled meeting never comes back, so a cleared cancellation applies again once the series meets on its day.
+
 ## What's proved
 Of every command, on every calendar:
 - A split or a restate leaves the whole calendar's meetings and exceptions as they were. None moves, is lost or is doubled.
@@ -91,6 +113,9 @@ Of every command, on every calendar:
   - Rescheduling alters no occurrence before `--starting`, and leaves a series just the days that it could use before. Without `--every`, it adds and loses no meeting.
   - Rescheduling loses no exception and doubles no change. Each stays on its day or, with `--carry` alone, goes to the day that replaces it, as [Rescheduling](#rescheduling) says. A changed meeting keeps what was chosen for it, and follows the series in the rest.
   - A lost day is replaced exactly when its week or month gains as many days as it loses. They pair off in order of date, and no day replaces two.
+  - Ending a series alters no occurrence or exception up to its new last day, and leaves no occurrence after it. The series keeps its first day, time, clock, length and title.
+  - Ending a series loses no changed meeting: each still applies, or needs a decision. Each later cancellation needs none, and its day stays canceled.
+  - Ending is refused only if there's no such series or occurrence number, if no occurrence would be left, or if the day is after the present last day.
   - Keeping a held change makes a series with that meeting, and no room for another. Keeping a cancellation makes none.
 - The count of exceptions that need a decision is above zero exactly when there's one. If it is, a command that's carried out writes a reminder to standard error, even when its output is lost.
 - Every series has at least one occurrence, and each of its exceptions is for a meeting at the series' time of day.
@@ -106,7 +131,7 @@ The proofs begin once the command line has been parsed, and end at the bytes tha
 The checksum, that each exception's number has a meeting, that each series has an occurrence, and that its pattern and its exceptions fit the limits that splits and keeps have set, and its time of day. A file that fails is refused.
 
 ## What's only tested
-- That a pattern gives the days that its words say, that a new one keeps to the same weeks or months, that a restate moves the start of its weeks, and that individual meetings are written only where no monthly pattern fits. Examples, searches and a plain model check these.
+- That a pattern gives the days that its words say, that a new one keeps to the same weeks or months, even after its series was ended, that a restate moves the start of its weeks, and that individual meetings are written only where no monthly pattern fits. Examples, searches and a plain model check these.
 - The command line, and all that's printed, including the words of the reports of held exceptions. Generated runs of edits are compared with the model.
 - That a calendar which an earlier version saved still has the same meetings. One is kept in [src/golden](src/golden).
 - That damage to a file shows in its checksum.

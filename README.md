@@ -101,38 +101,44 @@ That day becomes the series' last, and the later occurrences go. The pattern, fi
 If the calls start up again, `repattern --every PATTERN --until DATE` lengthens the series. A canceled meeting never comes back, so a cleared cancellation applies again once the series meets on its day.
 
 ## What's proved
+In these rules, a meeting that has been moved counts by its original day. So canceling it doesn't cancel the day that it was moved to, and it may still take place after its series' last day.
+
 Of every command, on every calendar:
 - A split or a restate leaves the whole calendar's meetings and exceptions as they were. None moves, is lost or is doubled.
-- A command touches no series but the one that it names, and no series' number changes. One that's refused, or that only prints, changes nothing.
-- A canceled meeting never comes back in its series, even at a new time of day, and no pattern can bring it back in a series that a split or a keep has made from that one. That leaves out series which an earlier version kept. Someone can still put another meeting at its time, by changing, adding or rescheduling that one.
-- Each command makes its own edit, and is refused exactly when [src/effects.stet](src/effects.stet) says. Among those:
-  - Canceling, changing, keeping or dropping a meeting touches no other. A change alters only what its options name. None of them alters the series' pattern or clock.
-  - Both parts of a split keep the series' title, length and clock. Only a split or a keep limits how far a later pattern may reach.
+- A command alters no series but the one that it names, and no series' number changes. One that's refused, or that only prints, changes nothing.
+- A canceled meeting never comes back in its series, even at a new time of day. No pattern can bring it back in a series that `split` or `keep` has made from that one. There are two limits:
+  - Someone can still put another meeting at its time, by changing, adding or rescheduling that one.
+  - Early versions of `keep` made series that can be given more days, and those can cover a canceled meeting.
+- Each command makes the edit that [src/effects.stet](src/effects.stet) describes, and is refused exactly when that file says, except that working out a new pattern is only tested. In particular:
+  - Canceling, changing, keeping or dropping a meeting touches no other, nor the series' pattern or clock. A change alters only what its options name.
+  - Both parts of a split keep the series' title, length and clock. Only `split`, `--starting` and `keep` limit how far a series can later be extended.
   - A split is refused only if a part would have no occurrences. A restate is refused only if the series' first or last day would leave the years 0001 to 9998.
   - A new pattern keeps every exception on its day, unless it's carried. Each one that stays and stops fitting needs a decision.
-  - Rescheduling alters no occurrence before `--starting`, and leaves a series just the days that it could use before. Without `--every`, it adds and loses no meeting.
-  - Rescheduling loses no exception and doubles no change. Each stays on its day or, with `--carry` alone, goes to the day that replaces it, as [Rescheduling](#rescheduling) says. A changed meeting keeps what was chosen for it, and follows the series in the rest.
-  - A lost day is replaced exactly when its week or month gains as many days as it loses. They pair off in order of date, and no day replaces two.
+  - Rescheduling alters no occurrence before `--starting`. A new time doesn't alter how far a series can be extended. Without `--every`, no meeting is added or lost.
+  - Rescheduling loses no exception and doubles no change. Each stays on its day, unless `--carry` hands it to the day that replaces it. A changed meeting keeps a start, length or title that differed from the series', and follows it in the rest.
+  - With `--carry`, a lost day is replaced exactly when its week or month gains as many days as it loses. They pair off in order of date, and no day replaces two.
   - Ending a series alters no occurrence or exception up to its new last day, and leaves no occurrence after it. The series keeps its first day, time, clock, length and title.
   - Ending a series loses no changed meeting: each still applies, or needs a decision. Each later cancellation needs none, and its day stays canceled.
   - Ending is refused only if there's no such series or occurrence number, if no occurrence would be left, or if the day is after the present last day.
-  - Keeping a held change makes a series with that meeting, and no room for another. Keeping a cancellation makes none.
-- The count of exceptions that need a decision is above zero exactly when there's one. If it is, a command that's carried out writes a reminder to standard error, even when its output is lost.
-- Every series has at least one occurrence, and each of its exceptions is for a meeting at the series' time of day.
+  - Keeping a held change makes a series that has just that meeting, and can't be given more. Keeping a cancellation makes no series.
+- A command that's carried out finds out correctly whether any exception needs a decision. That it then prints the reminder is only tested.
+- Every series has at least one occurrence. Each exception, held or not, belongs to one day, at the series' time of day.
 
 Of the file:
-- Every calendar reads back from the bytes that are written for it. In them, exception n is that of the nth occurrence.
+- Every calendar reads back from the bytes that are written for it. Each exception that applies is saved under its own occurrence's number.
 - A file whose signature or checksum is wrong is refused, and never written over.
 - What an edit saves is the calendar that it read, with that command carried out and the rules above kept. A refused edit saves nothing, and nothing else writes a file.
 
-The proofs begin once the command line has been parsed, and end at the bytes that are handed to Stet's `io.update`, and at the call that prints the reminder. They're about runs that finish, so they don't rule out a panic or running out of memory.
+The proofs begin once the command line has been parsed, and end at the bytes that are handed to Stet's `io.update` to be saved. They're about runs that finish, so they don't rule out a panic or running out of memory.
 
 ## What's checked on every read
 The checksum, that each exception's number has a meeting, that each series has an occurrence, and that its pattern and its exceptions fit the limits that splits and keeps have set, and its time of day. A file that fails is refused.
 
 ## What's only tested
-- That a pattern gives the days that its words say, that a new one keeps to the same weeks or months, even after its series was ended, that a restate moves the start of its weeks, and that individual meetings are written only where no monthly pattern fits. Examples, searches and a plain model check these.
-- The command line, and all that's printed, including the words of the reports of held exceptions. Generated runs of edits are compared with the model.
+- That a pattern gives the days that its words say, and that a restate moves the start of its weeks. Examples, searches and a plain model check this and the next two.
+- Working out a new pattern: that with the same interval it keeps to the same weeks or months, even after its series was ended, and that it's said to have no meetings only when it has none.
+- That a restate writes a monthly series' meetings individually only where no monthly pattern fits. For a lone meeting, it tries just the series' own interval.
+- The command line, the exit codes and all that's printed. That includes the reminder of held exceptions, its count, and that it's printed even when the output is lost. Generated runs of edits are compared with the model.
 - That a calendar which an earlier version saved still has the same meetings. One is kept in [src/golden](src/golden).
 - That damage to a file shows in its checksum.
 - That a crash, a power loss or a failing disk leaves the old calendar or the new one, and that commands which run at once take turns.

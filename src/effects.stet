@@ -18,8 +18,11 @@ spec fn is_allowed_on(command: Command, series: Series) -> Bool {
   schedule = series.schedule
   match command {
     :add(_, _) | :show | :list(_) | :held => false
-    :cancel(_, meeting) => slot_named(meeting, schedule) is some(slot) and schedule.has(slot)
-    :change(_, meeting, options) => slot_named(meeting, schedule) is some(slot)
+    :cancel(_, meeting) => not is_ambiguous(meeting, series)
+      and slot_named(meeting, schedule) is some(slot)
+      and schedule.has(slot)
+    :change(_, meeting, options) => not is_ambiguous(meeting, series)
+      and slot_named(meeting, schedule) is some(slot)
       and series.meeting_for(slot) is some(current)
       and (options.on is not none
         or Day.of(clock.local_day(current.start, schedule.offset)) is not none)
@@ -39,6 +42,16 @@ spec fn is_allowed_on(command: Command, series: Series) -> Bool {
     :drop(_, date) => schedule.held_slot_on(date.day) is some(slot)
       and series.is_undecided(slot)
       and not series.is_canceled(slot)
+  }
+}
+
+// Whether it's a date on which the meeting of another day's occurrence starts.
+spec fn is_ambiguous(meeting: MeetingArgument, series: Series) -> Bool {
+  offset = series.schedule.offset
+  meeting is :day(day) and any slot: Instant {
+    series.meeting_for(slot) is some(moved)
+      and clock.local_day(moved.start, offset) == day
+      and clock.local_day(slot, offset) != day
   }
 }
 

@@ -905,17 +905,19 @@ fn take_step(edit calendar: List<Plain>, step: Step) -> (Text, Bool) {
   number = Int(step.choice) % series.instants.size + 1
   instant = series.instants[number - 1]
   meeting = if step.by_date { "{model.date_at(instant, series.zone)}" } else { "{number}" }
+  is_clear = not (step.by_date and series.has_call_moved_to(instant))
   match step.action {
     :cancel => {
-      series.notes[instant] = :canceled
-      ("cancel {id} {meeting}", true)
+      if is_clear { series.notes[instant] = :canceled }
+      ("cancel {id} {meeting}", is_clear)
     }
     :change(alteration) => {
       current = series.call_for(instant)
       var call = current else Call { start: instant, minutes: 1, title: "Canceled" }
       options = alter(edit call, alteration, series.zone)
-      if current is not none { series.notes[instant] = :changed(call) }
-      ("change {id} {meeting}{options}", current is not none)
+      is_allowed = is_clear and current is not none
+      if is_allowed { series.notes[instant] = :changed(call) }
+      ("change {id} {meeting}{options}", is_allowed)
     }
     :split => ("split {id} {meeting}", split(edit calendar, id, instant))
     :split_on(day_count) => {
@@ -1076,7 +1078,7 @@ test "any run of edits agrees with a plain list of instants" (rule: Rule, steps:
   expect_agreement(rule, steps)
 }
 
-// Generated runs seldom line up the steps of the next three tests, so these try every case.
+// Generated runs seldom line up the steps of the tests below, so these try every case.
 test "a new pattern keeps to the same days, weeks or months after a split and a restate"
     with scenarios {
   rule = each(Rule.all.filter(other => other.interval > 1))
@@ -1113,6 +1115,17 @@ test "any pattern is ended around its exceptions on any clock, and then lengthen
     Step { choice: 1, action: :end_on(each(-1, 0, 1)) },
     Step { action: :restate(:apia) },
     Step { action: :repattern(rule, none, 40) },
+  ])
+}
+
+// A restate can put a moved meeting and its day's own on different dates, or on the same one.
+test "a date is refused just when a meeting has been moved to it, on any clock" with scenarios {
+  action: Action = each(:cancel, :change(Alteration { minutes: 90 }))
+  expect_agreement(:every_day, [
+    Step { choice: 2, action: :end },
+    Step { choice: 1, action: :change(Alteration { days: each(0, 1), at: each(0, 1439) }) },
+    Step { action: :restate(each(Zone.all)) },
+    Step { choice: each(0, 1, 2), by_date: true, action },
   ])
 }
 

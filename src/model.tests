@@ -288,6 +288,15 @@ pub fn Plain.call_for(self, instant: Int) -> Call? {
   }
 }
 
+// Whether another of the series' calls starts on the date of this instant.
+pub fn Plain.has_call_moved_to(self, instant: Int) -> Bool {
+  @instants.any(other => {
+    other != instant
+      and @call_for(other) is some(call)
+      and date_at(call.start, @zone) == date_at(instant, @zone)
+  })
+}
+
 // Returns what `list` should print for a clock.
 pub fn listing(calendar: [Plain], zone: Zone) -> Text {
   var found = List<(Int, Int, Int, Text)>()

@@ -1,6 +1,7 @@
 // The rules of NOTES.md, as they apply to a whole calendar. `commands.run` is proved to keep them.
 import ./arguments { Command, Reschedule }
 import ./clock { Instant }
+import ./days { Day }
 import ./series { Exception, Meeting, Series }
 
 pub spec fn are_kept(command: Command, before: [Series], after: [Series]) -> Bool {
@@ -9,6 +10,11 @@ pub spec fn are_kept(command: Command, before: [Series], after: [Series]) -> Boo
     if not (have_same_meetings(before, after) and have_same_exceptions(before, after)) {
       return false
     }
+  }
+
+  if command is :cancel(id, :day(day)) | :change(id, :day(day), _) {
+    if not (1 <= id <= before.size) { return false }
+    if not alters_no_other_meeting(day, before[id - 1], after[id - 1]) { return false }
   }
 
   if target_of(command) is some(id) and before.size < after.size {
@@ -51,6 +57,19 @@ pub spec fn shift_of(options: Reschedule, series: Series) -> Int {
 pub spec fn touches_only(id: Int?, before: [Series], after: [Series]) -> Bool {
   before.size <= after.size
     and every i in 0..before.size { id == i + 1 or identical(after[i], before[i]) }
+}
+
+// Whether, for each meeting that `list` has on a day, all the series' other meetings are as they
+// were. So whoever gives a date from `list` never alters a meeting that they didn't mean.
+spec fn alters_no_other_meeting(day: Day, was: Series, now: Series) -> Bool {
+  every meant: Instant {
+    if was.meeting_for(meant) is some(meeting)
+        and clock.local_day(meeting.start, was.schedule.offset) == day {
+      every other: Instant {
+        other == meant or now.meeting_for(other) == was.meeting_for(other)
+      }
+    }
+  }
 }
 
 // This counts each meeting, so that one which is doubled is noticed.

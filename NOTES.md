@@ -14,6 +14,7 @@
 8. Rescheduling never loses an exception or applies a change twice. Each stays on its day, or is carried to exactly one meeting, and only when `--carry` asks for it.
 9. Ending a series alters no occurrence up to its new last day, and no other series.
 10. Ending a series never loses a changed meeting: it still applies, or it's held.
+11. A date never cancels or changes one meeting when another of its series has been moved to that date.
 
 ## Other rules
 - Dates are in the years 0001 to 9998, times are whole minutes, and offsets are from -23:59 to +23:59. A restate can carry a held exception up to two days outside those years, and `keep` and `drop` take that date. A held change whose new date is outside them can be dropped, but not kept on that clock.

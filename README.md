@@ -37,6 +37,8 @@ From June, the calls move to Fridays. The cancellation no longer fits, so it's h
 ## Commands
 Each follows `splitter CALENDAR`, and has its own `--help`. A MEETING is an occurrence number, or the date that the pattern gives it. Dates and times are on the series' own clock.
 
+`cancel` and `change` refuse a date if another occurrence of the series has been changed to start on it, whether or not the date has a meeting of its own. Give the occurrence number instead, which `list` prints after `#`. A held change doesn't count.
+
 | Command | What it does |
 |-|-|
 | `add TITLE --from DATE --at HH:MM --offset OFFSET` | Adds a meeting, or a series with `--every PATTERN --until DATE`. `--minutes` sets its length |
@@ -111,6 +113,7 @@ Of every command, on every calendar:
   - Early versions of `keep` made series that can be given more days, and those can cover a canceled meeting.
 - Each command makes the edit that [src/effects.stet](src/effects.stet) describes, and is refused exactly when that file says, except that working out a new pattern is only tested. In particular:
   - Canceling, changing, keeping or dropping a meeting touches no other, nor the series' pattern or clock. A change alters only what its options name.
+  - `cancel` and `change` refuse a date that another occurrence has been moved to. So if the series has a meeting that starts on the date, they alter no other.
   - Both parts of a split keep the series' title, length and clock. Only `split`, `--starting` and `keep` limit how far a series can later be extended.
   - A split is refused only if a part would have no occurrences. A restate is refused only if the series' first or last day would leave the years 0001 to 9998.
   - A new pattern keeps every exception on its day, unless it's carried. Each one that stays and stops fitting needs a decision.

@@ -26,12 +26,8 @@ pub fn run(edit calendar: List<Series>, command: Command) -> Outcome {
     :add(title, options) => append(edit calendar, new_series(title, options))
     :show => report.calendar_text(calendar)
     :list(options) => report.agenda_text(calendar, options)
-    :cancel(id, meeting) =>
-      edit_series(edit calendar, id, (edit series) => series.cancel(slot_for(series, meeting)))
-    :change(id, meeting, options) => edit_series(edit calendar, id, (edit series) => {
-      slot = slot_for(series, meeting)
-      series.change(slot, changed_meeting(series, slot, options))
-    })
+    :cancel(id, meeting) => cancel(edit calendar, id, meeting)
+    :change(id, meeting, options) => change(edit calendar, id, meeting, options)
     :split(id, meeting) => split(edit calendar, id, meeting)
     :restate(id, argument) => restate(edit calendar, id, argument.offset)
     :repattern(id, options) =>
@@ -70,6 +66,29 @@ fn edit_series(
   edit series = calendar[index_of(calendar, id)]
   change(edit series)
   report.series_text(id, series)
+}
+
+fn cancel(edit calendar: List<Series>, id: Int, meeting: MeetingArgument) -> Text {
+  spec command = Command.cancel(id, meeting)
+  claim succeeds == effects.is_allowed(command, old calendar)
+  claim if succeeds { effects.is_carried_out(command, old calendar, calendar) }
+  claim if succeeds { rules.are_kept(command, old calendar, calendar) }
+  claim if fails { identical(calendar, old calendar) }
+
+  edit_series(edit calendar, id, (edit series) => series.cancel(slot_for(series, meeting)))
+}
+
+fn change(edit calendar: List<Series>, id: Int, meeting: MeetingArgument, options: Change) -> Text {
+  spec command = Command.change(id, meeting, options)
+  claim succeeds == effects.is_allowed(command, old calendar)
+  claim if succeeds { effects.is_carried_out(command, old calendar, calendar) }
+  claim if succeeds { rules.are_kept(command, old calendar, calendar) }
+  claim if fails { identical(calendar, old calendar) }
+
+  edit_series(edit calendar, id, (edit series) => {
+    slot = slot_for(series, meeting)
+    series.change(slot, changed_meeting(series, slot, options))
+  })
 }
 
 fn split(edit calendar: List<Series>, id: Int, meeting: MeetingArgument) -> Text {
@@ -165,7 +184,10 @@ fn day_for(series: Series, meeting: MeetingArgument) -> Day {
   }
 }
 
+// Returns the slot to cancel or change. A date that a meeting was moved to could mean either that
+// meeting or the pattern's.
 fn slot_for(series: Series, meeting: MeetingArgument) -> Instant {
+  if meeting is :day(day) and series.has_meeting_moved_to(day) { fail Refusal.ambiguous_date }
   series.schedule.slot_on(day_for(series, meeting))
 }
 

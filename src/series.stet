@@ -54,6 +54,7 @@ pub table Refusal  | message: Str {
   no_meetings      | "that pattern has no meetings between its first and last days"
   no_such_series   | "the calendar has no such series"
   no_such_meeting  | "the series has no such meeting"
+  ambiguous_date   | "a meeting was moved to that date, so give an occurrence number"
   meeting_canceled | "that meeting is canceled, and a canceled meeting never comes back"
   empty_part       | "a split has to leave an occurrence on each side"
   out_of_bounds    | "a pattern can't reach past where its series was split, or past a kept meeting"
@@ -137,6 +138,16 @@ pub fn Series.meeting_for(self, slot: Instant) -> Meeting? {
 // Returns the meeting that a slot has if there's no exception for it.
 pub fn Series.usual_meeting(self, slot: Instant) -> Meeting {
   Meeting { title: @title, start: slot, minutes: @minutes }
+}
+
+// Whether another day's meeting has been changed to start on this one. A held change doesn't count.
+pub fn Series.has_meeting_moved_to(self, day: Day) -> Bool {
+  @exceptions.any((slot, exception) => {
+    exception is :changed(meeting)
+      and clock.local_day(meeting.start, @schedule.offset) == day
+      and slot != @schedule.slot_on(day)
+      and @schedule.has(slot)
+  })
 }
 
 pub fn Series.is_canceled(self, slot: Instant) -> Bool {

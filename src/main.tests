@@ -313,6 +313,28 @@ test "restate moves the dates and the exceptions, and no meeting" with scenarios
   })
 }
 
+test "two weekly series that --carry treats differently are shown differently" with scenarios {
+  scenarios.run(main, autostart: false, () => {
+    mondays = "--from 2027-05-17 --until 2027-06-30 --every 'week on Mon'"
+    sundays = "--from 2027-05-16 --until 2027-06-29 --every 'week on Sun'"
+    _ = output_of("add Call {mondays} {in_apia}")
+    _ = output_of("restate 1 -11:00")
+    _ = output_of("add Call {sundays} --at 09:00 --offset -11:00")
+    expect output_of("show") == """
+      series 1: Call
+        every week on Sun at 09:00 -11:00 for 60 min, in weeks that begin on Sun
+        from Sun 2027-05-16 until Tue 2027-06-29, 7 occurrences
+      series 2: Call
+        every week on Sun at 09:00 -11:00 for 60 min
+        from Sun 2027-05-16 until Tue 2027-06-29, 7 occurrences
+
+      """
+    for id in [1, 2] { _ = output_of("cancel {id} 2027-06-06") }
+    expect output_of("reschedule 1 --every 'week on Mon' --carry").contains("06-07 canceled")
+    expect output_of("reschedule 2 --every 'week on Mon' --carry").contains("05-31 canceled")
+  })
+}
+
 test "restate writes individual meetings where no monthly pattern fits" with scenarios {
   with_calls(() => {
     second_tuesdays = "--every 'month on the 2nd Tue' --until 2027-07-31"

@@ -1075,6 +1075,12 @@ fn expect_same_as(calendar: [Plain]) {
   held = calendar.sum(series => series.held().size)
   expect output_of("held", held) == model.held_listing(calendar)
   expect output_of("list --offset +00:00", held) == model.listing(calendar, :utc)
+
+  // Each series says where the weeks that --carry goes by begin, unless that's on Monday.
+  shown = output_of("show", held)
+  patterns = shown.lines().filter(line => line.contains(" for "))
+  expect patterns.map(line => line.cut_text(", in weeks that begin on ").1)
+    == calendar.map(series => series.odd_week_start())
 }
 
 // Adds a series in Apia, and then takes each step in both the program and the model.

@@ -275,6 +275,13 @@ fn Plain.period_of(self, instant: Int) -> time.Date {
   date_at(start, @zone)
 }
 
+// Returns the day that begins the weeks in which exceptions are carried, if it isn't Monday.
+pub fn Plain.odd_week_start(self) -> Str? {
+  if @rhythm?.unit is not some(:week) { return none }
+  name = weekday_names[@period_of(@first).weekday() - 1]
+  if name == "Mon" { none } else { name }
+}
+
 pub fn Plain.held(self) -> List<Int> {
   @notes.filter((instant, note) => note != :decided and not @instants.has(instant)).keys().sorted()
 }

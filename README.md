@@ -81,6 +81,8 @@ Give at least one of `--at`, `--minutes`, `--title` and `--every`. Whatever is l
 - `--every` works as in `repattern`, so exceptions that stop fitting are held.
 - `--carry` needs a weekly or monthly `--every`. In each of its weeks or months that loses as many days as it gains, they pair off in order of date, and a lost day's exception goes to the gained day. A cancellation's old day stays canceled too. If the gained day has an exception already, that one applies and the other is held, unless both are cancellations. What was held before isn't carried.
 
+The weeks that `--carry` uses are the new pattern's, and its months are calendar months. Weeks begin on Monday, but a restate that moves a weekly series' dates moves the start of its weeks too. The series is then printed with a note, such as `, in weeks that begin on Sun`. A new weekly pattern with the same interval keeps those weeks, and one with another interval goes back to Monday.
+
 ## Ending a series
 A Tuesday call stops in the middle of June. A later cancellation is cleared away, and a later change is held.
 
@@ -141,7 +143,7 @@ The checksum, that each exception's number has a meeting, that each series has a
 - That a pattern gives the days that its words say, and that a restate moves the start of its weeks. Examples, searches and a plain model check this and the next two.
 - Working out a new pattern: that with the same interval it keeps to the same weeks or months, even after its series was ended, and that it's said to have no meetings only when it has none.
 - That a restate writes a monthly series' meetings individually only where no monthly pattern fits. For a lone meeting, it tries just the series' own interval.
-- The command line, the exit codes and all that's printed. That includes the reminder of held exceptions, its count, and that it's printed even when the output is lost. Generated runs of edits are compared with the model.
+- The command line, the exit codes and all that's printed. That includes the reminder of held exceptions, its count, and that it's printed even when the output is lost. It also includes the note of where a series' weeks begin. Generated runs of edits are compared with the model.
 - That a calendar which an earlier version saved still has the same meetings. One is kept in [src/golden](src/golden).
 - That damage to a file shows in its checksum.
 - That a crash, a power loss or a failing disk leaves the old calendar or the new one, and that commands which run at once take turns.

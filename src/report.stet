@@ -72,11 +72,10 @@ pub fn agenda_text(calendar: [Series], options: Listing) -> Text {
   text
 }
 
-// The day that begins a week only affects which days meet if some weeks are skipped.
+// Even if no week is skipped, the day that begins one decides where --carry takes an exception.
 fn week_start_note(pattern: Pattern) -> Text {
-  :weekly(interval, weekdays) = pattern.repeat else return ""
   start = Weekday.of(pattern.anchor)
-  if interval == 1 or weekdays.size == 1 or start == :mon { return "" }
+  if pattern.repeat is not :weekly(_, _) or start == :mon { return "" }
   ", in weeks that begin on {start.label}"
 }
 

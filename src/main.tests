@@ -1194,6 +1194,22 @@ test "a new pattern keeps to the same days, weeks or months after a split and a 
   ])
 }
 
+test "monthly meetings that are restated and split take any new pattern" with scenarios {
+  rule = each(Rule.all)
+  action: Action = each(
+    :repattern(rule, none, none),
+    :repattern(rule, 0, none),
+    :reschedule(Revision { rule, carry: true }),
+    :reschedule(Revision { starting: 1, rule }),
+  )
+  expect_agreement(each(Rule.first_tuesdays, Rule.last_mondays), [
+    Step { action: :restate(:pago_pago) },
+    Step { action: :split_on(each(1, 30)) },
+    Step { series: 1, action: :cancel },
+    Step { series: each(0, 1), action },
+  ])
+}
+
 test "each part of a split can reach the split on any clock, and no further" with scenarios {
   expect_agreement(:tuesdays, [
     Step { choice: 3, action: :cancel },

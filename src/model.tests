@@ -146,6 +146,11 @@ pub fn Plain.follow(edit self, rule: Rule, first: Int? = none, last: Int? = none
     rhythm = had
   }
 
+  // Individual meetings count months from the first of them. A series that's being added has none.
+  if first is none and @rhythm is none and rule.unit is :month and @instants.size > 0 {
+    rhythm.origin = @instants[0]
+  }
+
   next.rhythm = rhythm
   next.instants = named.filter(instant => rhythm.has(instant, next.zone))
   if next.instants.is_empty() { return false }

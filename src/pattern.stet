@@ -76,6 +76,18 @@ pub fn Pattern.changed(self, repeat: Repeat, from: Day?, until: Day) -> Pattern?
     }
   }
 
+  // Individual meetings that become monthly meet in just the months in step with the first one's.
+  claim if @repeat is :individual(_) and repeat is :monthly(interval, month_day) and from is none {
+    every first: Day {
+      if @falls_on(first) and (every day in @from..first { not @falls_on(day) }) {
+        every day in @from..=until {
+          (result is some(pattern) and pattern.falls_on(day))
+            == (month_day.picks(day) and (month_number(day) - month_number(first)) % interval == 0)
+        }
+      }
+    }
+  }
+
   if from is none and have_same_interval(repeat, @repeat) {
     pattern = Pattern { ..self, repeat, until }
     return if pattern.has_meetings() { pattern } else { none }

@@ -15,6 +15,7 @@
 9. Ending a series alters no occurrence up to its new last day, and no other series.
 10. Ending a series never loses a changed meeting: it still applies, or it's held.
 11. A date never cancels or changes one meeting when another of its series has been moved to that date.
+12. Without `--from`, a monthly pattern given to individual meetings keeps in step with the first one's month.
 
 ## Other rules
 - Dates are in the years 0001 to 9998, times are whole minutes, and offsets are from -23:59 to +23:59. A restate can carry a held exception up to two days outside those years, and `keep` and `drop` take that date. A held change whose new date is outside them can be dropped, but not kept on that clock.
@@ -24,8 +25,8 @@
 - Someone may put another meeting at a canceled one's time, by changing, adding or rescheduling it.
 - Canceling a moved meeting cancels only its original day.
 - A month that lacks a pattern's day, such as the 31st or a fifth Friday, has no meeting.
-- Intervals are counted from the first meeting, and weeks begin on Monday. Restating moves the start of the week along with the meetings.
-- A new pattern with the same interval keeps to the same days, weeks or months in turn, unless `--from` is given. Individual meetings have no interval, so their new pattern starts afresh.
+- A pattern that starts afresh counts its intervals from its first meeting, and its weeks begin on Monday. Restating moves the start of the week along with the meetings.
+- A new pattern with the same interval keeps to the same days, weeks or months in turn, unless `--from` is given. Individual meetings have no interval, so a daily or weekly pattern for them starts afresh.
 - Every series has at least one occurrence, so an edit that would leave none is refused, and so is a file with such a series.
 - A meeting that has been moved belongs to its original day, in a split, under a new pattern, when it's carried and when its series is ended.
 - After a split, neither part's pattern can reach past the split's date. A part can take any time of day, and may then use just the days that it could before, on its own clock.

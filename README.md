@@ -57,6 +57,8 @@ Each follows `splitter CALENDAR`, and has its own `--help`. A MEETING is an occu
 
 A PATTERN is a phrase such as `day`, `3 days`, `2 weeks on Tue,Thu`, `month on day 15`, `month on the last day`, `month on the 2nd Tue` or `3 months on the last Fri`.
 
+When `repattern` or `reschedule` gives individual meetings, even just one, a monthly pattern without `--from`, the interval is counted from the month of the first occurrence, on the series' own clock. That's so even if it's canceled or was moved, and with `--starting` it's the new series' first. If no meeting would be left, the edit is refused. There's one limit: a restate may have pushed that first occurrence into a neighboring month, as from 06-01 to 05-31. `repattern --from` then chooses the months, since it counts from the first meeting on or after its date.
+
 The exit code is 0 for success, 1 for an edit that's refused, 2 for a wrong command line or a calendar that can't be read or saved, and 3 if the command was carried out but its output was lost.
 
 A calendar file is the bytes `RASC`, a big-endian CRC-32 of the rest, and then the records of [src/calendar_file.stet](src/calendar_file.stet) in Stet's binary encoding.
@@ -113,12 +115,13 @@ Of every command, on every calendar:
 - A canceled meeting never comes back in its series, even at a new time of day. No pattern can bring it back in a series that `split` or `keep` has made from that one. There are two limits:
   - Someone can still put another meeting at its time, by changing, adding or rescheduling that one.
   - Early versions of `keep` made series that can be given more days, and those can cover a canceled meeting.
-- Each command makes the edit that [src/effects.stet](src/effects.stet) describes, and is refused exactly when that file says, except that working out a new pattern is only tested. In particular:
+- Each command makes the edit that [src/effects.stet](src/effects.stet) describes, and is refused exactly when that file says, except that working out a new pattern is mostly only tested. In particular:
   - Canceling, changing, keeping or dropping a meeting touches no other, nor the series' pattern or clock. A change alters only what its options name.
   - `cancel` and `change` refuse a date that another occurrence has been moved to. So if the series has a meeting that starts on the date, they alter no other.
   - Both parts of a split keep the series' title, length and clock. Only `split`, `--starting` and `keep` limit how far a series can later be extended.
   - A split is refused only if a part would have no occurrences. A restate is refused only if the series' first or last day would leave the years 0001 to 9998.
   - A new pattern keeps every exception on its day, unless it's carried. Each one that stays and stops fitting needs a decision.
+  - Without `--from`, a monthly pattern that's given to individual meetings meets on its day in just the months that are in step with the first occurrence's.
   - Rescheduling alters no occurrence before `--starting`. A new time doesn't alter how far a series can be extended. Without `--every`, no meeting is added or lost.
   - Rescheduling loses no exception and doubles no change. Each stays on its day, unless `--carry` hands it to the day that replaces it. A changed meeting keeps a start, length or title that differed from the series', and follows it in the rest.
   - With `--carry`, a lost day is replaced exactly when its week or month gains as many days as it loses. They pair off in order of date, and no day replaces two.
@@ -141,7 +144,7 @@ The checksum, that each exception's number has a meeting, that each series has a
 
 ## What's only tested
 - That a pattern gives the days that its words say, and that a restate moves the start of its weeks. Examples, searches and a plain model check this and the next two.
-- Working out a new pattern: that with the same interval it keeps to the same weeks or months, even after its series was ended, and that it's said to have no meetings only when it has none.
+- The rest of working out a new pattern: that with the same interval it keeps to the same weeks or months, even after its series was ended, and that it's said to have no meetings only when it has none.
 - That a restate writes a monthly series' meetings individually only where no monthly pattern fits. For a lone meeting, it tries just the series' own interval.
 - The command line, the exit codes and all that's printed. That includes the reminder of held exceptions, its count, and that it's printed even when the output is lost. It also includes the note of where a series' weeks begin. Generated runs of edits are compared with the model.
 - That a calendar which an earlier version saved still has the same meetings. One is kept in [src/golden](src/golden).

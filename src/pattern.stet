@@ -62,8 +62,8 @@ pub fn Pattern.starting(repeat: Repeat, from: Day, until: Day) -> Pattern? {
   none
 }
 
-// Returns the pattern that replaces this one, or none if it would have no meetings. With the same
-// interval and no new first day, it keeps to the same days, weeks or months in turn.
+// Returns the pattern that replaces this one, or none if it would have no meetings. With no new
+// first day, it keeps to the same days, weeks or months in turn, where there are any to keep to.
 pub fn Pattern.changed(self, repeat: Repeat, from: Day?, until: Day) -> Pattern? {
   claim if result is some(pattern) {
     pattern.repeat == repeat and pattern.from == (from else @from) and pattern.until == until
@@ -88,12 +88,21 @@ pub fn Pattern.changed(self, repeat: Repeat, from: Day?, until: Day) -> Pattern?
     }
   }
 
-  if from is none and have_same_interval(repeat, @repeat) {
-    pattern = Pattern { ..self, repeat, until }
+  if from is none and @anchor_for(repeat) is some(anchor) {
+    pattern = Pattern { repeat, anchor, from: @from, until }
     return if pattern.has_meetings() { pattern } else { none }
   }
 
   Pattern.starting(repeat, from else @from, until)
+}
+
+// Returns the anchor that keeps a new pattern in step with this one, or none if it starts afresh.
+fn Pattern.anchor_for(self, repeat: Repeat) -> Day? {
+  if @repeat is :individual(listed) and repeat is :monthly(_, _) {
+    return listed.first_where(day => @falls_on(day))
+  }
+
+  if have_same_interval(repeat, @repeat) { @anchor } else { none }
 }
 
 fn have_same_interval(a: Repeat, b: Repeat) -> Bool {

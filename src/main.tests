@@ -930,6 +930,23 @@ test "whatever fails, the calendar is the old one or the new one" with scenarios
   with_held_change(() => check_all_or_nothing(each(Edit.all).arguments, reads: ["cal show"]))
 }
 
+const warning = "the edit may have been saved, so check with show before repeating it"
+
+test "an add whose folder can't be synced says that it may have been saved" with scenarios {
+  scenarios.run(main, autostart: false, () => {
+    scenarios.set_disk_fault(:error_after(1))  // The new file is synced first, and then its folder.
+    outcome = run_command(
+      "cal add Call --from 2027-05-18 --until 2027-06-30 --every 'week on Tue' {in_apia}"
+    )
+    scenarios.set_disk_fault(:ok)
+    expect output_of("show").contains("series 1: Call")
+    expect outcome == CommandResult {
+      exit_code: 2,
+      stderr: "splitter: cal: the system reported an error; {warning}\n",
+    }
+  })
+}
+
 test "a damaged calendar is never written over" with scenarios {
   with_held_change(() => {
     var file = scenarios.read_file_bytes("cal") else panic("no calendar")

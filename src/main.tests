@@ -1,4 +1,5 @@
 // These tests run the real main on a simulated machine.
+import sim
 import time
 import server/scenarios {
   CommandResult, check_all_or_nothing, check_concurrent, read_file, run_command,
@@ -6,6 +7,7 @@ import server/scenarios {
 import ./model { Call, Plain, Plan, Rule, Zone, minutes_per_day }
 
 const in_apia = "--at 09:00 --offset +13:00"
+const save_warning = "the edit may have been saved, so check with show before repeating it"
 
 // Runs a test's commands on a machine whose calendar, `cal`, has eight weekly calls as series 1.
 fn with_calls(scene: fn()) {
@@ -34,6 +36,7 @@ fn expect_error(exit_code: u8, command: Str, message: Str) {
   outcome = run_command(command)
   expect outcome.exit_code == exit_code and outcome.stdout == ""
   expect outcome.stderr.contains(message)
+  expect not outcome.stderr.contains(save_warning)
   expect scenarios.read_file_bytes("cal") == saved
 }
 
@@ -930,8 +933,6 @@ test "whatever fails, the calendar is the old one or the new one" with scenarios
   with_held_change(() => check_all_or_nothing(each(Edit.all).arguments, reads: ["cal show"]))
 }
 
-const warning = "the edit may have been saved, so check with show before repeating it"
-
 test "an add whose folder can't be synced says that it may have been saved" with scenarios {
   scenarios.run(main, autostart: false, () => {
     scenarios.set_disk_fault(:error_after(1))  // The new file is synced first, and then its folder.
@@ -942,8 +943,64 @@ test "an add whose folder can't be synced says that it may have been saved" with
     expect output_of("show").contains("series 1: Call")
     expect outcome == CommandResult {
       exit_code: 2,
-      stderr: "splitter: cal: the system reported an error; {warning}\n",
+      stderr: "splitter: cal: the system reported an error; {save_warning}\n",
     }
+  })
+}
+
+// Runs a command once for each of its calls on the disk, and makes that call fail.
+fn run_with_a_failing_call(arguments: Str) -> CommandResult {
+  passing = each(0..=60)
+  scenarios.main_host().edit_disk(disk => disk.failing_calls = [passing])
+  outcome = run_command(arguments)
+  unused = scenarios.main_host().edit_disk(disk => replace(edit disk.failing_calls, []))
+  if passing == 60 { expect unused.size == 1 }  // So no call was left out.
+  outcome
+}
+
+test "an edit that fails has left the calendar alone, or says that it may not have" with scenarios {
+  set_time_limit(120s)
+  with_held_change(() => {
+    saved = scenarios.read_file_bytes("cal")
+    outcome = run_with_a_failing_call(each(Edit.all).arguments)
+    if outcome.exit_code == 0 {
+      expect scenarios.read_file_bytes("cal") != saved and not outcome.stderr.contains(save_warning)
+    } else {
+      expect outcome.exit_code == 2
+      expect scenarios.read_file_bytes("cal") == saved or outcome.stderr.contains(save_warning)
+    }
+  })
+}
+
+test "a command that's refused, or only reads, never says that it may have been saved"
+    with scenarios {
+  with_calls(() => {
+    arguments = each("cal cancel 1 9", "cal show", "notes cancel 1 1", "other cancel 1 1")
+    expect not run_with_a_failing_call(arguments).stderr.contains(save_warning)
+  })
+}
+
+test "an edit whose calendar can't be opened never says that it may have been saved"
+    with scenarios {
+  with_held_change(() => {
+    scenarios.main_host().edit_disk(disk => disk.denied = ["cal"])
+    expect run_command(each(Edit.all).arguments)
+      == CommandResult { exit_code: 2, stderr: "splitter: cal: access is denied\n" }
+  })
+}
+
+test "an edit whose calendar is removed meanwhile never says that it may have been saved"
+    with scenarios {
+  with_calls(() => {
+    operation = each(1..=60)
+    (outcome, removal) = sim.pause_at_file_operation(
+      operation,
+      1m,
+      () => run_command("cal cancel 1 1"),
+      _ => scenarios.remove_file("cal"),
+    )
+    if operation == 60 { expect removal is none }  // So no operation was left out.
+    expect not outcome.stderr.contains(save_warning)
   })
 }
 

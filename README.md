@@ -61,6 +61,8 @@ When `repattern` or `reschedule` gives individual meetings, even just one, a mon
 
 The exit code is 0 for success, 1 for an edit that's refused, 2 for a wrong command line or a calendar that can't be read or saved, and 3 if the command was carried out but its output was lost.
 
+A save can fail after it has taken effect. So once an edit has been worked out, any failure to save it says that it "may have been saved". Check with `show` before you repeat it. A refused edit, or a calendar that can't be read in the first place, never says this.
+
 A calendar file is the bytes `RASC`, a big-endian CRC-32 of the rest, and then the records of [src/calendar_file.stet](src/calendar_file.stet) in Stet's binary encoding.
 
 ## Rescheduling
@@ -150,4 +152,5 @@ The checksum, that each exception's number has a meeting, that each series has a
 - That a calendar which an earlier version saved still has the same meetings. One is kept in [src/golden](src/golden).
 - That damage to a file shows in its checksum.
 - That a crash, a power loss or a failing disk leaves the old calendar or the new one, and that commands which run at once take turns.
+- That an edit which fails has left the calendar as it was, or says that it may have been saved. Each edit is tried with each of its calls on the disk failing.
 - Size: a daily series of 10,000 years goes through every command.

@@ -11,6 +11,9 @@ import ./effects
 import ./rules
 import ./series { Refusal, Series }
 
+// A save can fail after the new file has taken the old one's place, and its error doesn't say so.
+data UncertainSave { cause: io.Error }
+
 // Nothing writes a file but `update`.
 claim never uses files except [files.read, update]
 
@@ -27,10 +30,12 @@ fn update(path: Path, command: Command) -> Outcome {
   claim never uses files except [io.update]
   claim io.update.calls.size == 1
 
+  // This is only set while there's an edited calendar to save.
   var outcome: Outcome? = none
   io.update(path, contents => {
     claim if succeeds { is_fit_to_save(result, contents, command) }
 
+    outcome = none  // If another program changes the file meanwhile, this is called again.
     var calendar = match contents {
       some(file) => calendar_file.decode(file)
       none if command is :add(_, _) => List<Series>()
@@ -39,7 +44,10 @@ fn update(path: Path, command: Command) -> Outcome {
 
     outcome = commands.run(edit calendar, command)
     calendar_file.encode(calendar)
-  })
+  }) catch io.Error(cause) {
+    if outcome is none { fail cause }
+    fail UncertainSave { cause }
+  }
 
   outcome else panic("an update that succeeds has run the command")
 }
@@ -91,6 +99,10 @@ fn main() -> u8 {
       Refusal(refusal) => report_error(1, refusal.message)
       Unreadable(reason) => report_error(2, "{given.calendar.text()}: {reason.message}")
       io.Error(reason) => report_error(2, reason.unquoted())
+      UncertainSave { cause } => report_error(
+        2,
+        "{cause.unquoted()}; the edit may have been saved, so check with show before repeating it",
+      )
     }
   }
 

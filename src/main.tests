@@ -68,6 +68,13 @@ test "add refuses a series that makes no sense" with scenarios {
   })
 }
 
+test "a pasted title is refused by naming the character that's in the way" with scenarios {
+  with_calls(() => {
+    expect_error(2, "cal add 'Call\t' --from 2027-01-05 {in_apia}", "U+0009")
+    expect_error(2, "cal change 1 1 --title 'Call\u{200e}'", "U+200E")
+  })
+}
+
 test "a file that's missing or isn't a calendar is left alone" with scenarios {
   with_calls(() => {
     expect_error(2, "other show", "other: no such file or folder")

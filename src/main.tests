@@ -75,6 +75,46 @@ test "a pasted title is refused by naming the character that's in the way" with 
   })
 }
 
+// What a title is drawn from. `fault` is how a piece that isn't acceptable has to be named.
+table Piece | text: Str   | is_blank: Bool | fault: Str? {
+  word      | "Sāmoa"     | false          | none
+  equals    | "="         | false          | none
+  emoji     | "\u{1f4de}" | false          | none
+  space     | " "         | true           | none
+  joiner    | "\u{200d}"  | true           | none
+  tab       | "\t"        | true           | "U+0009"
+  newline   | "\n"        | true           | "U+000A"
+  separator | "\u{2028}"  | true           | "U+2028"
+  escape    | "\u{1b}"    | false          | "U+001B"
+  delete    | "\u{7f}"    | false          | "U+007F"
+  mark      | "\u{200e}"  | false          | "U+200E"
+  override  | "\u{202e}"  | false          | "U+202E"
+}
+
+type Pieces = List<Piece> where it.size <= 4
+
+test "a title is accepted, or is refused for a reason that's true of it" (pieces: Pieces)
+    with scenarios {
+  title = pieces.map(piece => copy piece.text).join("")
+  (command, name) = each(
+    ("add '{title}' --from 2027-01-05 {in_apia}", "TITLE"),
+    ("add --from 2027-01-05 {in_apia} -- '{title}'", "TITLE"),
+    ("change 1 1 --title '{title}' --at 10:00", "--title"),
+    ("change --title='{title}' 1 1", "--title"),
+    ("reschedule 1 --at 10:00 --title '{title}'", "--title"),
+    ("reschedule 1 --title='{title}'", "--title"),
+  )
+  with_calls(() => {
+    if pieces.all(piece => piece.is_blank) {
+      expect_error(2, "cal {command}", "{name}: has to be one line that isn't blank")
+    } else if pieces.filter_map(piece => piece.fault).first() is some(fault) {
+      expect_error(2, "cal {command}", "{name}: can't contain {fault}")
+    } else {
+      expect output_of(command).contains(title)
+    }
+  })
+}
+
 test "a file that's missing or isn't a calendar is left alone" with scenarios {
   with_calls(() => {
     expect_error(2, "other show", "other: no such file or folder")

@@ -43,4 +43,5 @@
 - A held change isn't among the meetings that `list` prints. Once it's kept as its own series, its original day counts as canceled.
 - A kept meeting's series can't be given more days, since they could cover a canceled meeting. The meeting can still be changed, canceled, restated or rescheduled. A series that an earlier version kept has no such limit, as nothing in the file marks it.
 - While any exception needs a decision, every command that's carried out says so on standard error, even if its output is lost.
-- Only `add` makes a calendar that's missing. A title is one line that isn't blank.
+- Only `add` makes a calendar that's missing.
+- A title of only spaces, tabs, line breaks or zero-width characters is refused as blank, with no character named. A byte that isn't UTF-8 is named as a byte, such as `0xE9`.

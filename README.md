@@ -57,6 +57,8 @@ Each follows `splitter CALENDAR`, and has its own `--help`. A MEETING is an occu
 
 A PATTERN is a phrase such as `day`, `3 days`, `2 weeks on Tue,Thu`, `month on day 15`, `month on the last day`, `month on the 2nd Tue` or `3 months on the last Fri`.
 
+A title has to be one line that isn't blank, with no control character or mark of direction. If one that isn't blank is refused, the message names its first such character, as in `can't contain U+200E`.
+
 When `repattern` or `reschedule` gives individual meetings, even just one, a monthly pattern without `--from`, the interval is counted from the month of the first occurrence, on the series' own clock. That's so even if it's canceled or was moved, and with `--starting` it's the new series' first. If no meeting would be left, the edit is refused. There's one limit: a restate may have pushed that first occurrence into a neighboring month, as from 06-01 to 05-31. `repattern --from` then chooses the months, since it counts from the first meeting on or after its date.
 
 The exit code is 0 for success, 1 for an edit that's refused, 2 for a wrong command line or a calendar that can't be read or saved, and 3 if the command was carried out but its output was lost.

@@ -1,6 +1,8 @@
 // The command line. The comments beside its cases and fields are the text of --help.
 import cli
+import system
 import time
+import unicode
 import ./clock { Offset, TimeOfDay }
 import ./days { Day }
 import ./pattern { Repeat }
@@ -151,5 +153,30 @@ pub MeetingArgument is Shown, FromText {
 
   fn read(text: Str) -> MeetingArgument? {
     if text.to_int() is some(number) { :number(number) } else { :day(try words.parse_day(text)) }
+  }
+}
+
+// A type's message is the same for every value, so this finds a refused title among the arguments,
+// and says what it can't contain. Any other error stays as it is, as does a blank title's.
+pub fn explained(error: cli.Error, arguments: [Text]) -> cli.Error {
+  (:invalid, some(position)) = (error.reason, error.position) else return error
+  title = match error.name.unquoted()[..] {
+    "TITLE" => arguments[position][..]
+    "--title" => arguments[position].trim_prefix("--title=")
+    else => return error
+  }
+
+  if title.is_blank() { return error }
+  name = first_unacceptable(title) else panic("a refused title is blank or has such a character")
+  cli.invalid("splitter", "{error.name}: can't contain {system.unquoted_line(name)}")
+}
+
+// An argument has a stand-in for each byte that isn't UTF-8, so this names what was really typed.
+fn first_unacceptable(title: Str) -> Text? {
+  (at, _) = try unicode.char_indices(title).first_where(((_, char)) => char.is_unsafe_to_print())
+  typed = system.raw_name_bytes(title[at..])
+  match typed.decode_char(0) {
+    some((char, _)) => "U+{Int(char).hex(4).upper_ascii()}"
+    none => "the byte 0x{typed[0].hex(2).upper_ascii()}, which isn't UTF-8"
   }
 }

@@ -87,7 +87,10 @@ fn main() -> u8 {
   claim after view(_, _) returned done { report_undecided(done.undecided_count) called }
   claim after update(_, _) returned done { report_undecided(done.undecided_count) called }
 
-  given = cli.read<Arguments>("splitter", reject_repeats: true) catch e { return cli.report(e) }
+  given = cli.read<Arguments>("splitter", reject_repeats: true) catch e {
+    return cli.report(arguments.explained(e, Env.args().map(argument => "{argument}")))
+  }
+
   path = given.calendar.path()
   only_reads = given.command is :show | :list(_) | :held
   outcome = (if only_reads {

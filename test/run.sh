@@ -30,6 +30,10 @@ expect_text err 'no such meeting'
 expect_exit 2 "$PROGRAM" missing show
 expect_text err 'no such file or folder'
 
+# A title's bytes may not be UTF-8, and then there's no character to name.
+expect_exit 2 "$PROGRAM" cal change 1 1 --title "$(printf 'Caf\351')"
+expect_text err "can't contain the byte 0xE9, which isn't UTF-8"
+
 expect_exit 0 "$PROGRAM" --help
 expect_text out usage
 

@@ -863,6 +863,29 @@ test "individual meetings keep their months under a monthly pattern" with scenar
   })
 }
 
+test "individual meetings are rescheduled, and one is moved onto another's date" with scenarios {
+  with_reviews(() => {
+    rescheduled = """
+      series 2: Review
+        every 2 months on the 2nd Mon at 09:00 -11:00 for 60 min
+        from Sat 2027-05-01 until Thu 2027-12-30, 4 occurrences
+
+      """
+    expect output_of("reschedule 1 --starting 2027-05-01 --every '2 months on the 2nd Mon'") == """
+      series 1: Review
+        2 individual meetings at 09:00 -11:00 for 60 min
+        from Sun 2027-01-31 until Fri 2027-04-30, 2 occurrences
+        #1 Mon 2027-02-08
+        #2 Mon 2027-04-12
+      {rescheduled}
+      """
+    expect output_of("change 2 2027-06-14 --on 2027-08-09 --at 14:00")
+      == rescheduled
+        + "  #1 Mon 2027-06-14 changed to Mon 2027-08-09 14:00 -11:00, 60 min, Review\n"
+    expect_error(1, "cal cancel 2 2027-08-09", "occurrence number")
+  })
+}
+
 test "a first occurrence sets the months even if it's canceled or moved" with scenarios {
   with_reviews(() => {
     _ = output_of("split 1 2027-05-01")

@@ -32,6 +32,13 @@ for pattern in day 'month on the 2nd Tue'; do
   "$PROGRAM" ended repattern 2 --every day --until 9998-12-28 > out
   grep -q '#[0-9]* Mon 9000-01-13 canceled' out
 
+  cp cal monthly
+  "$PROGRAM" monthly repattern 2 --every '2 months on the 2nd Mon' > out 2> err
+  grep -q '#[0-9]* Mon 9000-01-13 canceled' out
+  "$PROGRAM" monthly change 2 1 --on 9000-05-12 > out 2> err
+  if "$PROGRAM" monthly cancel 2 9000-05-12 > out 2> err; then exit 1; fi
+  grep -q 'occurrence number' err
+
   cp cal later
   "$PROGRAM" later reschedule 2 --starting 8000-01-01 --at 10:00 --title Talofa > out
   grep -q 'Mon 9000-01-13 canceled' out

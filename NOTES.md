@@ -1,7 +1,7 @@
 # Notes
 
 ## Open questions about the spec
-- **If an ended series is lengthened, is a day whose cancellation `end` cleared away still canceled?** Taken as yes, since a canceled meeting never comes back (rule 3). So `end` stops reporting those cancellations but keeps them in the file, as `keep` does, and `show` has one again once the series meets on its day. The alternative is to forget them, and to make that an exception to rule 3.
+None.
 
 ## Rules that must always hold
 1. Splitting a series leaves every meeting at the same instant. None is lost and none is doubled.

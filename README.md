@@ -119,9 +119,9 @@ Of every command, on every calendar:
 - A canceled meeting never comes back in its series, even at a new time of day. No pattern can bring it back in a series that `split` or `keep` has made from that one. There are two limits:
   - Someone can still put another meeting at its time, by changing, adding or rescheduling that one.
   - Early versions of `keep` made series that can be given more days, and those can cover a canceled meeting.
-- Each command makes the edit that [src/effects.stet](src/effects.stet) describes, and is refused exactly when that file says, except that working out a new pattern is mostly only tested. In particular:
+- Each command makes the edit that [src/effects.stet](src/effects.stet) describes, and is refused exactly when that file says, except that working out a new pattern is only tested, apart from the rule for individual meetings below. In particular:
   - Canceling, changing, keeping or dropping a meeting touches no other, nor the series' pattern or clock. A change alters only what its options name.
-  - `cancel` and `change` refuse a date that another occurrence has been moved to. So if the series has a meeting that starts on the date, they alter no other.
+  - `cancel` and `change` refuse a date that another occurrence has been moved to. So if one of the series' meetings starts on the date, wherever it was moved from, they alter no other.
   - Both parts of a split keep the series' title, length and clock. Only `split`, `--starting` and `keep` limit how far a series can later be extended.
   - A split is refused only if a part would have no occurrences. A restate is refused only if the series' first or last day would leave the years 0001 to 9998.
   - A new pattern keeps every exception on its day, unless it's carried. Each one that stays and stops fitting needs a decision.
@@ -150,7 +150,7 @@ The checksum, that each exception's number has a meeting, that each series has a
 - That a pattern gives the days that its words say, and that a restate moves the start of its weeks. Examples, searches and a plain model check this and the next two.
 - The rest of working out a new pattern: that with the same interval it keeps to the same weeks or months, even after its series was ended, and that it's said to have no meetings only when it has none.
 - That a restate writes a monthly series' meetings individually only where no monthly pattern fits. For a lone meeting, it tries just the series' own interval.
-- The command line, the exit codes and all that's printed. That includes the reminder of held exceptions, its count, and that it's printed even when the output is lost. It also includes the note of where a series' weeks begin. Generated runs of edits are compared with the model.
+- The command line, the exit codes and all that's printed. That includes the reminder of held exceptions, its count, and that it's printed even when the output is lost. It also includes the note of where a series' weeks begin, and the reason that a title is refused. Generated runs of edits are compared with the model.
 - That a calendar which an earlier version saved still has the same meetings. One is kept in [src/golden](src/golden).
 - That damage to a file shows in its checksum.
 - That a crash, a power loss or a failing disk leaves the old calendar or the new one, and that commands which run at once take turns.

@@ -167,7 +167,7 @@ pub fn explained(error: cli.Error, arguments: [Text]) -> cli.Error {
   }
 
   if title.is_blank() { return error }
-  name = first_unacceptable(title) else panic("a refused title is blank or has such a character")
+  name = first_unacceptable(title) else return error
   cli.invalid("splitter", "{error.name}: can't contain {system.unquoted_line(name)}")
 }
 

@@ -75,6 +75,12 @@ test "a pasted title is refused by naming the character that's in the way" with 
   })
 }
 
+test "a title may have the character that replaces damaged text" with scenarios {
+  with_calls(() => {
+    expect output_of("reschedule 1 --title '\u{fffd}'").contains("series 1: \u{fffd}")
+  })
+}
+
 // What a title is drawn from. `fault` is how a piece that isn't acceptable has to be named.
 table Piece | text: Str   | is_blank: Bool | fault: Str? {
   word      | "Sāmoa"     | false          | none

@@ -1,21 +1,15 @@
 # Notes
 
-## Open questions about the spec
-None.
-
 ## Rules that must always hold
-1. Splitting a series leaves every meeting at the same instant. None is lost and none is doubled.
-2. Restating a series at another offset leaves every meeting at the same instant, even where no monthly pattern gives the shifted dates.
+1. A command alters no series but the one that it names, and a series' number never changes.
+2. Splitting a series, or restating it at another offset, leaves every meeting at the same instant, even where no monthly pattern gives the shifted dates. None is lost and none is doubled.
 3. A canceled meeting never comes back, whatever is done to its series afterward. Its cancellation goes with it to a new time, and outlasts every later pattern.
-4. An exception stays with the meeting that it was made for, however the meetings are renumbered, unless `--carry` hands it to the meeting that replaces that one.
-5. An exception that no longer fits a changed pattern, and isn't carried, is kept, and reported until someone decides about it. Ending a series decides about its cancellations after the new last day.
-6. A command that's refused or interrupted never leaves a calendar half changed, and a damaged calendar is never written over.
-7. Rescheduling alters no occurrence before `--starting`. Without `--every`, it adds and loses no meeting.
-8. Rescheduling never loses an exception or applies a change twice. Each stays on its day, or is carried to exactly one meeting, and only when `--carry` asks for it.
-9. Ending a series alters no occurrence up to its new last day, and no other series.
-10. Ending a series never loses a changed meeting: it still applies, or it's held.
-11. A date never cancels or changes one meeting when another of its series has been moved to that date.
-12. Without `--from`, a monthly pattern given to individual meetings keeps in step with the first one's month.
+4. A date never cancels or changes one meeting when another of its series has been moved to that date.
+5. An exception stays with the meeting that it was made for, however the meetings are renumbered or rescheduled, unless `--carry` hands it to the one meeting that replaces that one. No change is applied twice.
+6. An exception that stops fitting its series, and isn't carried, is never lost. It's held, and reported until someone decides about it. Ending a series decides about its later cancellations, but not its later changes.
+7. Ending a series alters no occurrence up to its new last day, and rescheduling alters none before `--starting`. Without `--every`, rescheduling adds and loses no meeting.
+8. Without `--from`, a monthly pattern given to individual meetings keeps in step with the first one's month.
+9. A command that's refused or interrupted never leaves a calendar half changed, and a damaged calendar is never written over.
 
 ## Other rules
 - Dates are in the years 0001 to 9998, times are whole minutes, and offsets are from -23:59 to +23:59. A restate can carry a held exception up to two days outside those years, and `keep` and `drop` take that date. A held change whose new date is outside them can be dropped, but not kept on that clock.

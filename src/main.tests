@@ -1414,3 +1414,66 @@ test "exceptions are carried from any pattern to any other, and back" with scena
 
   expect_agreement(first, steps)
 }
+
+test "a moved call is split off, held and kept, and then listed in Pago Pago" with scenarios {
+  scenarios.run(main, autostart: false, () => {
+    tuesdays = "  every week on Tue at 09:00 +13:00 for 60 min\n"
+    whole = "series 1: Call\n{tuesdays}  from Tue 2027-05-18 until Wed 2027-06-30, 7 occurrences\n"
+    moved = "Tue 2027-06-15 changed to Thu 2027-06-17 09:00 +13:00, 60 min, Budget"
+    expect output_of(
+      "add Call --from 2027-05-18 --until 2027-06-30 --every 'week on Tue' {in_apia}"
+    ) == whole
+    expect output_of("change 1 2027-06-15 --on 2027-06-17 --title Budget")
+      == "{whole}  #5 {moved}\n"
+    expect output_of("split 1 2027-05-29") == """
+      series 1: Call
+        every week on Tue at 09:00 +13:00 for 60 min
+        from Tue 2027-05-18 until Fri 2027-05-28, 2 occurrences
+      series 2: Call
+        every week on Tue at 09:00 +13:00 for 60 min
+        from Sat 2027-05-29 until Wed 2027-06-30, 5 occurrences
+        #3 {moved}
+
+      """
+    expect output_of("repattern 2 --every 'week on Wed'", held: 1) == """
+      series 2: Call
+        every week on Wed at 09:00 +13:00 for 60 min
+        from Sat 2027-05-29 until Wed 2027-06-30, 5 occurrences
+        held: {moved}
+
+      """
+    expect output_of("held", held: 1) == "series 2: {moved}\n"
+    expect output_of("keep 2 2027-06-15") == """
+      series 2: Call
+        every week on Wed at 09:00 +13:00 for 60 min
+        from Sat 2027-05-29 until Wed 2027-06-30, 5 occurrences
+      series 3: Budget
+        1 individual meeting at 09:00 +13:00 for 60 min
+        from Thu 2027-06-17 until Thu 2027-06-17, 1 occurrence
+        #1 Thu 2027-06-17
+
+      """
+    expect output_of("list --offset -11:00 --from 2027-06-15 --until 2027-06-22") == """
+      Tue 2027-06-15 09:00 -11:00, 60 min, Call (series 2 #3)
+      Wed 2027-06-16 09:00 -11:00, 60 min, Budget (series 3 #1)
+      Tue 2027-06-22 09:00 -11:00, 60 min, Call (series 2 #4)
+
+      """
+  })
+}
+
+test "a calendar that was saved earlier is saved again as the same bytes" with scenarios {
+  with_office_calendar(() => {
+    _ = output_of("restate 1 -11:00", held: 2)  // The series is on that clock already.
+    expect scenarios.read_file_bytes("cal") == copy office_calendar
+  })
+}
+
+test "add leaves a file of text as it was" with scenarios {
+  text = "Ring Pago Pago on Tuesday.\n"
+  scenarios.run(main, autostart: false, files: [("notes.txt", text)], () => {
+    expect run_command("notes.txt add Call --from 2027-05-18 {in_apia}")
+      == CommandResult { exit_code: 2, stderr: "splitter: notes.txt: it isn't a calendar\n" }
+    expect read_file("notes.txt") == text
+  })
+}

@@ -30,10 +30,10 @@ fn meetings_in_utc() -> List<Text> {
   output_of("list --offset +00:00").lines().map(line => copy line.cut_last('(').0)
 }
 
-// Checks that a command exits with this code and message, and leaves the calendar as it was.
-fn expect_error(exit_code: u8, command: Str, message: Str) {
+// Checks that a command exits with this code and message, and leaves `cal` as it was.
+fn expect_error(exit_code: u8, command: Str, message: Str, calendar: Str = "cal") {
   saved = scenarios.read_file_bytes("cal")
-  outcome = run_command(command)
+  outcome = run_command("{calendar} {command}")
   expect outcome.exit_code == exit_code and outcome.stdout == ""
   expect outcome.stderr.contains(message)
   expect not outcome.stderr.contains(save_warning)
@@ -58,20 +58,20 @@ test "add saves a series, and show prints it" with scenarios {
 
 test "add refuses a series that makes no sense" with scenarios {
   with_calls(() => {
-    add = "cal add A --from 2027-01-05 {in_apia}"
+    add = "add A --from 2027-01-05 {in_apia}"
     expect_error(1, "{add} --every day --until 2027-01-04", "no meetings")
     expect_error(2, "{add} --every day", "--every and --until go together")
     expect_error(2, "{add} --every fortnight --until 2027-12-31", "has to be a pattern")
     expect_error(2, "{add} --minutes 0", "has to be 1 or more")
-    expect_error(2, "cal add A --from 2027-02-30 {in_apia}", "has to be a date")
-    expect_error(2, "cal add ' ' --from 2027-01-05 {in_apia}", "isn't blank")
+    expect_error(2, "add A --from 2027-02-30 {in_apia}", "has to be a date")
+    expect_error(2, "add ' ' --from 2027-01-05 {in_apia}", "isn't blank")
   })
 }
 
 test "a pasted title is refused by naming the character that's in the way" with scenarios {
   with_calls(() => {
-    expect_error(2, "cal add 'Call\t' --from 2027-01-05 {in_apia}", "U+0009")
-    expect_error(2, "cal change 1 1 --title 'Call\u{200e}'", "U+200E")
+    expect_error(2, "add 'Call\t' --from 2027-01-05 {in_apia}", "U+0009")
+    expect_error(2, "change 1 1 --title 'Call\u{200e}'", "U+200E")
   })
 }
 
@@ -112,9 +112,9 @@ test "a title is accepted, or is refused for a reason that's true of it" (pieces
   )
   with_calls(() => {
     if pieces.all(piece => piece.is_blank) {
-      expect_error(2, "cal {command}", "{name}: has to be one line that isn't blank")
+      expect_error(2, command, "{name}: has to be one line that isn't blank")
     } else if pieces.filter_map(piece => piece.fault).first() is some(fault) {
-      expect_error(2, "cal {command}", "{name}: can't contain {fault}")
+      expect_error(2, command, "{name}: can't contain {fault}")
     } else {
       expect output_of(command).contains(title)
     }
@@ -123,7 +123,7 @@ test "a title is accepted, or is refused for a reason that's true of it" (pieces
 
 test "a file that's missing or isn't a calendar is left alone" with scenarios {
   with_calls(() => {
-    expect_error(2, "other show", "other: no such file or folder")
+    expect_error(2, "show", "other: no such file or folder", calendar: "other")
     expect run_command("notes add A --from 2027-01-05 {in_apia}")
       == CommandResult { exit_code: 2, stderr: "splitter: notes: it isn't a calendar\n" }
     expect read_file("notes") == "hello"
@@ -171,15 +171,15 @@ test "a meeting is canceled or changed by its number or its date" with scenarios
 test "cancel and change need a meeting that's there" with scenarios {
   with_calls(() => {
     _ = output_of("cancel 1 2027-01-12")
-    expect_error(1, "cal change 1 2 --at 10:00", "a canceled meeting never comes back")
+    expect_error(1, "change 1 2 --at 10:00", "a canceled meeting never comes back")
     for meeting in ["0", "9", "2027-01-13"] {
-      expect_error(1, "cal cancel 1 {meeting}", "no such meeting")
-      expect_error(1, "cal change 1 {meeting} --at 10:00", "no such meeting")
+      expect_error(1, "cancel 1 {meeting}", "no such meeting")
+      expect_error(1, "change 1 {meeting} --at 10:00", "no such meeting")
     }
 
-    for id in [0, 2] { expect_error(1, "cal cancel {id} 1", "no such series") }
-    expect_error(2, "cal change 1 1", "give --on, --at, --minutes or --title")
-    expect_error(2, "other cancel 1 1", "other: no such file or folder")
+    for id in [0, 2] { expect_error(1, "cancel {id} 1", "no such series") }
+    expect_error(2, "change 1 1", "give --on, --at, --minutes or --title")
+    expect_error(2, "cancel 1 1", "other: no such file or folder", calendar: "other")
   })
 }
 
@@ -195,8 +195,8 @@ test "a date that another meeting was moved to is refused, but a number isn't" w
     _ = output_of(first_edit)
     _ = output_of("change 1 2027-01-12 --on {date}")
     message = "a meeting was moved to that date, so give an occurrence number"
-    expect_error(1, "cal cancel 1 {date}", message)
-    expect_error(1, "cal change 1 {date} --minutes 30", message)
+    expect_error(1, "cancel 1 {date}", message)
+    expect_error(1, "change 1 {date} --minutes 30", message)
 
     expect output_of("cancel 1 3").contains("#3 Tue 2027-01-19 canceled")
     expect output_of("change 1 2 --minutes 30").contains("{date} 09:00 +13:00, 30 min")
@@ -206,10 +206,10 @@ test "a date that another meeting was moved to is refused, but a number isn't" w
 test "the date that a meeting was moved to is read on its series' clock" with scenarios {
   with_calls(() => {
     _ = output_of("change 1 2 --on 2027-01-19 --at {each("00:00", "23:59")}")
-    expect_error(1, "cal cancel 1 2027-01-19", "occurrence number")
+    expect_error(1, "cancel 1 2027-01-19", "occurrence number")
     _ = output_of("restate 1 -11:00")
-    expect_error(1, "cal cancel 1 2027-01-18", "occurrence number")
-    expect_error(1, "cal cancel 1 2027-01-19", "no such meeting")
+    expect_error(1, "cancel 1 2027-01-18", "occurrence number")
+    expect_error(1, "cancel 1 2027-01-19", "no such meeting")
   })
 }
 
@@ -261,7 +261,7 @@ test "split renumbers the later exceptions, and no meeting moves" with scenarios
 test "split leaves no empty series" with scenarios {
   with_calls(() => {
     for meeting in ["1", "0001-01-01", "2027-02-24"] {
-      expect_error(1, "cal split 1 {meeting}", "an occurrence on each side")
+      expect_error(1, "split 1 {meeting}", "an occurrence on each side")
     }
   })
 }
@@ -303,9 +303,9 @@ test "one part of a split can't grow over a meeting that's canceled in the other
     _ = output_of("cancel 1 4")
     _ = output_of("cancel 1 5")
     _ = output_of("split 1 5")
-    expect_error(1, "cal repattern 1 --every day --until 2027-02-02", "was split")
-    expect_error(1, "cal repattern 2 --every day --from 2027-02-01", "was split")
-    expect_error(1, "cal repattern 2 --every 'month on day 1'", "no meetings")
+    expect_error(1, "repattern 1 --every day --until 2027-02-02", "was split")
+    expect_error(1, "repattern 2 --every day --from 2027-02-01", "was split")
+    expect_error(1, "repattern 2 --every 'month on day 1'", "no meetings")
     expect output_of("repattern 1 --every day --from 2026-12-31").contains("33 occurrences")
     expect output_of("repattern 2 --every day --until 2027-03-01").contains("28 occurrences")
   })
@@ -317,12 +317,12 @@ test "keep and drop end the reports, and nothing comes back or is doubled" with 
     _ = output_of("change 1 2 --on 2027-01-15 --title Budget")
     _ = output_of("change 1 3 --at 14:00")
     _ = output_of("repattern 1 --every 'week on Wed'", held: 3)
-    expect_error(1, "cal drop 1 2027-01-05", "a canceled meeting never comes back")
+    expect_error(1, "drop 1 2027-01-05", "a canceled meeting never comes back")
     _ = output_of("keep 1 2027-01-05", held: 2)
     expect output_of("keep 1 2027-01-12", held: 1).contains("series 2: Budget")
     _ = output_of("drop 1 2027-01-19")
-    expect_error(1, "cal keep 1 2027-01-12", "waiting for a decision")
-    expect_error(1, "cal drop 1 2027-01-20", "waiting for a decision")
+    expect_error(1, "keep 1 2027-01-12", "waiting for a decision")
+    expect_error(1, "drop 1 2027-01-20", "waiting for a decision")
 
     _ = output_of("repattern 1 --every 'week on Tue'")
     expect output_of("list --until 2027-01-19") == """
@@ -340,8 +340,8 @@ test "a kept meeting's series can't grow over a meeting that's canceled" with sc
     _ = output_of("change 1 2027-01-12 --minutes 90")
     _ = output_of("repattern 1 --every 'week on Wed'", held: 2)
     _ = output_of("keep 1 2027-01-12", held: 1)
-    expect_error(1, "cal repattern 2 --every 'week on Tue' --until 2027-02-28", "a kept meeting")
-    expect_error(1, "cal repattern 2 --every day --from 2027-01-11", "a kept meeting")
+    expect_error(1, "repattern 2 --every 'week on Tue' --until 2027-02-28", "a kept meeting")
+    expect_error(1, "repattern 2 --every day --from 2027-01-11", "a kept meeting")
     expect output_of("list --from 2027-01-26 --until 2027-01-26", held: 1) == ""
 
     // The meeting itself can still be put on another clock, and moved.
@@ -416,11 +416,11 @@ test "an edit that needs a date outside the allowed years is refused" with scena
   with_calls(() => {
     _ = output_of("change 1 1 --on 0001-01-01")
     _ = output_of("restate 1 -11:00")
-    expect_error(1, "cal change 1 1 --at 10:00", "outside the years")
+    expect_error(1, "change 1 1 --at 10:00", "outside the years")
     _ = output_of("repattern 1 --every 'week on Fri'", held: 1)
-    expect_error(1, "cal keep 1 2027-01-04", "outside the years")
+    expect_error(1, "keep 1 2027-01-04", "outside the years")
     _ = output_of("add Last --from 9998-12-31 --at 09:00 --offset -11:00", held: 1)
-    expect_error(1, "cal restate 2 +13:00", "outside the years")
+    expect_error(1, "restate 2 +13:00", "outside the years")
   })
 }
 
@@ -443,7 +443,7 @@ test "a cancellation that's held in the year 9999 can be kept" with scenarios {
     _ = output_of("cancel 2 2")
     _ = output_of("repattern 2 --every day --until 9998-12-30", held: 1)
     expect output_of("restate 2 +13:00", held: 1).contains("held: Fri 9999-01-01 canceled")
-    expect_error(1, "cal keep 2 9999-12-31", "waiting for a decision")
+    expect_error(1, "keep 2 9999-12-31", "waiting for a decision")
     _ = output_of("keep 2 9999-01-01")
   })
 }
@@ -476,8 +476,8 @@ test "reschedule gives a series a new time, length or title, and leaves the rest
         from Tue 2027-01-05 until Sun 2027-02-28, 8 occurrences
 
       """
-    expect_error(2, "cal reschedule 1", "give --at")
-    expect_error(1, "cal reschedule 2 --at 10:00", "no such series")
+    expect_error(2, "reschedule 1", "give --at")
+    expect_error(1, "reschedule 2 --at 10:00", "no such series")
   })
 }
 
@@ -505,11 +505,11 @@ test "--starting splits the series, and reschedules only the new one" with scena
 test "--starting is refused where split is, and isn't enough by itself" with scenarios {
   with_calls(() => {
     for meeting in ["1", "0001-01-01", "2027-02-24"] {
-      expect_error(1, "cal reschedule 1 --starting {meeting} --at 10:00", "on each side")
+      expect_error(1, "reschedule 1 --starting {meeting} --at 10:00", "on each side")
     }
 
-    expect_error(1, "cal reschedule 1 --starting 9 --at 10:00", "no such meeting")
-    expect_error(2, "cal reschedule 1 --starting 2", "give --at")
+    expect_error(1, "reschedule 1 --starting 9 --at 10:00", "no such meeting")
+    expect_error(2, "reschedule 1 --starting 2", "give --at")
   })
 }
 
@@ -530,8 +530,8 @@ test "--every holds what stops fitting, and what fits again applies" with scenar
 test "a pattern that's refused saves nothing, not even the split" with scenarios {
   with_calls(() => {
     options = "--at 08:00 --every 'month on the 5th Mon'"
-    expect_error(1, "cal reschedule 1 {options}", "no meetings")
-    expect_error(1, "cal reschedule 1 --starting 3 {options}", "no meetings")
+    expect_error(1, "reschedule 1 {options}", "no meetings")
+    expect_error(1, "reschedule 1 --starting 3 {options}", "no meetings")
   })
 }
 
@@ -583,10 +583,10 @@ test "a part or a kept meeting can take any time, and has the same days" with sc
     _ = output_of("keep 1 2027-01-12")
     _ = output_of("split 1 2027-02-01")
     for id in 1..=3 { _ = output_of("reschedule {id} --at {at}") }
-    expect_error(1, "cal repattern 1 --every day --until 2027-02-01", "was split")
-    expect_error(1, "cal repattern 2 --every day --from 2027-01-11", "a kept meeting")
-    expect_error(1, "cal repattern 2 --every day --until 2027-01-13", "a kept meeting")
-    expect_error(1, "cal repattern 3 --every day --from 2027-01-31", "was split")
+    expect_error(1, "repattern 1 --every day --until 2027-02-01", "was split")
+    expect_error(1, "repattern 2 --every day --from 2027-01-11", "a kept meeting")
+    expect_error(1, "repattern 2 --every day --until 2027-01-13", "a kept meeting")
+    expect_error(1, "repattern 3 --every day --from 2027-01-31", "was split")
     for id in 1..=3 { _ = output_of("repattern {id} --every day") }
   })
 }
@@ -598,7 +598,7 @@ test "from June, the call is on Wednesdays at 10:00" with scenarios {
     _ = output_of("change 1 2027-06-15 --minutes 90")
     _ = output_of("change 1 2027-06-22 --on 2027-06-24 --title Budget")
     fifth_mondays = "--at 08:00 --every 'month on the 5th Mon'"
-    expect_error(1, "cal reschedule 1 --starting 2027-06-01 {fifth_mondays}", "no meetings")
+    expect_error(1, "reschedule 1 --starting 2027-06-01 {fifth_mondays}", "no meetings")
 
     wednesdays = "--every 'week on Wed' --at 10:00 --minutes 45 --title 'Pago call'"
     expect output_of("reschedule 1 --starting 3 {wednesdays} --carry") == """
@@ -638,7 +638,7 @@ test "from June, the call is on Wednesdays at 10:00" with scenarios {
 test "--carry needs a weekly or monthly pattern" with scenarios {
   with_calls(() => {
     for options in ["--at 10:00", "--every day", "--every '7 days'"] {
-      expect_error(2, "cal reschedule 1 {options} --carry", "needs a weekly or monthly --every")
+      expect_error(2, "reschedule 1 {options} --carry", "needs a weekly or monthly --every")
     }
   })
 }
@@ -701,7 +701,7 @@ test "a new time is refused if a held exception is too far outside the years" wi
     _ = output_of("cancel 2 1")
     _ = output_of("repattern 2 --every day --from 0001-01-03", held: 1)
     _ = output_of("restate 2 -23:59", held: 1)
-    expect_error(1, "cal reschedule 2 --at 00:00", "outside the years")
+    expect_error(1, "reschedule 2 --at 00:00", "outside the years")
     expect output_of("reschedule 2 --at 09:00", held: 1).contains("held: Sat 0000-12-30 canceled")
   })
 }
@@ -722,17 +722,17 @@ test "end makes a day the last, by its date or its meeting's number" with scenar
 test "end needs a day from the first occurrence to the last day" with scenarios {
   with_calls(() => {
     _ = output_of("repattern 1 --every 'week on Wed'")
-    for id in [0, 2] { expect_error(1, "cal end {id} 1", "no such series") }
-    for number in [-1, 0, 9] { expect_error(1, "cal end 1 {number}", "no such meeting") }
+    for id in [0, 2] { expect_error(1, "end {id} 1", "no such series") }
+    for number in [-1, 0, 9] { expect_error(1, "end 1 {number}", "no such meeting") }
     for date in ["0001-01-01", "2027-01-05"] {
-      expect_error(1, "cal end 1 {date}", "leave it no occurrence")
+      expect_error(1, "end 1 {date}", "leave it no occurrence")
     }
 
     for date in ["2027-03-01", "9998-12-31"] {
-      expect_error(1, "cal end 1 {date}", "after the series' last day")
+      expect_error(1, "end 1 {date}", "after the series' last day")
     }
 
-    expect_error(2, "cal end 1 soon", "has to be an occurrence number")
+    expect_error(2, "end 1 soon", "has to be an occurrence number")
     shown = output_of("show")
     expect output_of("end 1 2027-02-28") == shown
   })
@@ -791,7 +791,7 @@ test "no canceled meeting comes back when an ended series is lengthened" with sc
     _ = output_of("cancel 1 3")
     shown = output_of("change 1 4 --title Budget")
     _ = output_of("end 1 1", held: 1)
-    expect_error(1, "cal drop 1 2027-02-02", "waiting for a decision")
+    expect_error(1, "drop 1 2027-02-02", "waiting for a decision")
     expect output_of("repattern 1 --every '2 weeks on Tue' --until 2027-02-28") == shown
   })
 }
@@ -800,7 +800,7 @@ test "an ended part of a split can be lengthened as far as the split" with scena
   with_calls(() => {
     _ = output_of("split 1 2027-02-01")
     _ = output_of("end 1 1")
-    expect_error(1, "cal repattern 1 --every day --until 2027-02-01", "was split")
+    expect_error(1, "repattern 1 --every day --until 2027-02-01", "was split")
     expect output_of("repattern 1 --every day --until 2027-01-31").contains("27 occurrences")
   })
 }
@@ -812,7 +812,7 @@ test "individual meetings are ended early, and start up again" with scenarios {
     _ = output_of("cancel 1 2027-09-14")
     _ = output_of("change 1 2027-08-10 --on 2027-07-20")
     _ = output_of("restate 1 -11:00")
-    expect_error(1, "cal end 1 2027-04-11", "leave it no occurrence")
+    expect_error(1, "end 1 2027-04-11", "leave it no occurrence")
     expect output_of("end 1 2027-07-31", held: 1) == """
       series 1: Review
         4 individual meetings at 09:00 -11:00 for 60 min
@@ -888,7 +888,7 @@ test "individual meetings are rescheduled, and one is moved onto another's date"
     expect output_of("change 2 2027-06-14 --on 2027-08-09 --at 14:00")
       == rescheduled
         + "  #1 Mon 2027-06-14 changed to Mon 2027-08-09 14:00 -11:00, 60 min, Review\n"
-    expect_error(1, "cal cancel 2 2027-08-09", "occurrence number")
+    expect_error(1, "cancel 2 2027-08-09", "occurrence number")
   })
 }
 
@@ -906,7 +906,7 @@ test "a single meeting keeps its month, and a pattern that leaves no meeting is 
   scenarios.run(main, autostart: false, () => {
     _ = output_of("add Visit --from 2027-01-20 {in_apia}")
     repattern = "repattern 1 --every '2 months on day 5'"
-    expect_error(1, "cal {repattern} --until 2027-02-28", "no meetings")
+    expect_error(1, "{repattern} --until 2027-02-28", "no meetings")
     _ = output_of("{repattern} --until 2027-06-30")
     expect dates_from("2027-01-01") == "2027-03-05 2027-05-05"
   })
@@ -958,8 +958,8 @@ test "a calendar that was saved earlier has the same series and meetings" with s
 
 test "a calendar that was saved earlier remembers its split and its decisions" with scenarios {
   with_office_calendar(() => {
-    expect_error(1, "cal repattern 1 --every day --until 2027-02-08", "was split")
-    expect_error(1, "cal repattern 2 --every day --from 2027-02-07", "was split")
+    expect_error(1, "repattern 1 --every day --until 2027-02-08", "was split")
+    expect_error(1, "repattern 2 --every day --from 2027-02-07", "was split")
     expect output_of("repattern 1 --every day", held: 2).contains("35 occurrences")
     expect output_of("repattern 2 --every day", held: 2).contains("34 occurrences")
     expect output_of("repattern 4 --every day").contains("#2 Mon 2027-08-02 canceled")
@@ -969,25 +969,27 @@ test "a calendar that was saved earlier remembers its split and its decisions" w
 test "a calendar that was saved earlier can be rescheduled, and back" with scenarios {
   with_office_calendar(() => {
     _ = output_of("reschedule 1 --at 23:45", held: 2)
-    expect_error(1, "cal repattern 1 --every day --until 2027-02-08", "was split")
+    expect_error(1, "repattern 1 --every day --until 2027-02-08", "was split")
     _ = output_of("reschedule 1 --at 09:00", held: 2)
     expect output_of("show", held: 2) == office_shown.utf8_lossy()
   })
 }
 
 // Each of these succeeds on the calendar that `with_held_change` makes.
-table Edit   | arguments: Str {
-  add        | "cal add Visit --from 2027-01-14 --at 14:30 --offset -11:00"
-  cancel     | "cal cancel 1 3"
-  change     | "cal change 1 3 --at 10:00"
-  split      | "cal split 1 2"
-  restate    | "cal restate 1 -11:00"
-  repattern  | "cal repattern 1 --every day"
-  reschedule | "cal reschedule 1 --starting 2 --at 10:00 --every 'week on Fri' --carry"
-  end        | "cal end 1 2"
-  keep       | "cal keep 1 2027-01-12"
-  drop       | "cal drop 1 2027-01-12"
+table Edit   | command: Str {
+  add        | "add Visit --from 2027-01-14 --at 14:30 --offset -11:00"
+  cancel     | "cancel 1 3"
+  change     | "change 1 3 --at 10:00"
+  split      | "split 1 2"
+  restate    | "restate 1 -11:00"
+  repattern  | "repattern 1 --every day"
+  reschedule | "reschedule 1 --starting 2 --at 10:00 --every 'week on Fri' --carry"
+  end        | "end 1 2"
+  keep       | "keep 1 2027-01-12"
+  drop       | "drop 1 2027-01-12"
 }
+
+fn Edit.arguments(self) -> Text { "cal {@command}" }
 
 fn with_held_change(scene: fn()) {
   with_calls(() => {
@@ -999,14 +1001,13 @@ fn with_held_change(scene: fn()) {
 
 test "two commands at once act as if one ran after the other" (first: Edit, second: Edit?)
     with scenarios {
-  with_held_change(
-    () => check_concurrent(first.arguments, second?.arguments else "cal list", reads: ["cal show"])
-  )
+  other = second?.arguments() else "cal list"
+  with_held_change(() => check_concurrent(first.arguments(), other, reads: ["cal show"]))
 }
 
 test "whatever fails, the calendar is the old one or the new one" with scenarios {
   set_time_limit(120s)
-  with_held_change(() => check_all_or_nothing(each(Edit.all).arguments, reads: ["cal show"]))
+  with_held_change(() => check_all_or_nothing(each(Edit.all).arguments(), reads: ["cal show"]))
 }
 
 test "an add whose folder can't be synced says that it may have been saved" with scenarios {
@@ -1038,7 +1039,7 @@ test "an edit that fails has left the calendar alone, or says that it may not ha
   set_time_limit(120s)
   with_held_change(() => {
     saved = scenarios.read_file_bytes("cal")
-    outcome = run_with_a_failing_call(each(Edit.all).arguments)
+    outcome = run_with_a_failing_call(each(Edit.all).arguments())
     if outcome.exit_code == 0 {
       expect scenarios.read_file_bytes("cal") != saved and not outcome.stderr.contains(save_warning)
     } else {
@@ -1060,7 +1061,7 @@ test "an edit whose calendar can't be opened never says that it may have been sa
     with scenarios {
   with_held_change(() => {
     scenarios.main_host().edit_disk(disk => disk.denied = ["cal"])
-    expect run_command(each(Edit.all).arguments)
+    expect run_command(each(Edit.all).arguments())
       == CommandResult { exit_code: 2, stderr: "splitter: cal: access is denied\n" }
   })
 }
@@ -1085,7 +1086,7 @@ test "a damaged calendar is never written over" with scenarios {
     var file = scenarios.read_file_bytes("cal") else panic("no calendar")
     file[file.size / 2] ^= 4
     scenarios.write_file("cal", file)
-    expect_error(2, each(Edit.all).arguments, "cal: it's damaged")
+    expect_error(2, each(Edit.all).command, "cal: it's damaged")
   })
 }
 

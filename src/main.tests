@@ -4,7 +4,7 @@ import time
 import server/scenarios {
   CommandResult, check_all_or_nothing, check_concurrent, read_file, run_command,
 }
-import ./model { Call, Plain, Plan, Rule, Zone, minutes_per_day }
+import ./model { Change, Plain, Plan, Rule, Zone, date_at, minutes_per_day }
 
 const in_apia = "--at 09:00 --offset +13:00"
 const save_warning = "the edit may have been saved, so check with show before repeating it"
@@ -1145,155 +1145,104 @@ data Revision {
   carry: Bool = false,
 } where at is not none or minutes is not none or title is not none or rule is not none
 
-// Takes a step in the model, and returns the command for it and whether that should succeed.
+// Takes a step in the model, and returns the command for it and whether the model allowed it.
 fn take_step(edit calendar: List<Plain>, step: Step) -> (Text, Bool) {
   id = Int(step.series) % calendar.size + 1
   edit series = calendar[id - 1]
+  zone = series.zone
   number = Int(step.choice) % series.instants.size + 1
   instant = series.instants[number - 1]
-  meeting = if step.by_date { "{model.date_at(instant, series.zone)}" } else { "{number}" }
-  is_clear = not (step.by_date and series.has_call_moved_to(instant))
+  meeting = if step.by_date { "{date_at(instant, zone)}" } else { "{number}" }
   match step.action {
-    :cancel => {
-      if is_clear { series.notes[instant] = :canceled }
-      ("cancel {id} {meeting}", is_clear)
-    }
+    :cancel => ("cancel {id} {meeting}", series.cancel(instant, step.by_date))
     :change(alteration) => {
-      current = series.call_for(instant)
-      var call = current else Call { start: instant, minutes: 1, title: "Canceled" }
-      options = alter(edit call, alteration, series.zone)
-      is_allowed = is_clear and current is not none
-      if is_allowed { series.notes[instant] = :changed(call) }
-      ("change {id} {meeting}{options}", is_allowed)
+      change = alteration.change_from(series.call_for(instant)?.start else instant, zone)
+      command = "change {id} {meeting}{change_options(change)}"
+      (command, series.change(instant, step.by_date, change))
     }
-    :split => ("split {id} {meeting}", split(edit calendar, id, instant))
+    :split => ("split {id} {meeting}", model.split(edit calendar, id, instant))
     :split_on(day_count) => {
       cut = instant + day_count * minutes_per_day
-      date = model.date_at(cut, series.zone)
-      ("split {id} {date}", split(edit calendar, id, cut))
+      ("split {id} {date_at(cut, zone)}", model.split(edit calendar, id, cut))
     }
-    :restate(zone) => {
-      series.restate(zone)
-      ("restate {id} {zone.text}", true)
+    :restate(other) => {
+      series.restate(other)
+      ("restate {id} {other.text}", true)
     }
     :repattern(rule, before, after) => {
       first = before.map(day_count => series.first - day_count * minutes_per_day)
       last = after.map(day_count => series.last + day_count * minutes_per_day)
       var command = "repattern {id} --every '{rule.phrase()}'"
-      if first is some(from) { command.add(" --from {model.date_at(from, series.zone)}") }
-      if last is some(until) { command.add(" --until {model.date_at(until, series.zone)}") }
+      if first is some(from) { command.add(" --from {date_at(from, zone)}") }
+      if last is some(until) { command.add(" --until {date_at(until, zone)}") }
       (command, series.follow(rule, first, last))
     }
-    :reschedule(revision) => reschedule(edit calendar, id, instant, revision)
+    :reschedule(revision) => {
+      plan = revision.plan()
+      starting = revision.starting.map(day_count => instant + day_count * minutes_per_day)
+      var command = "reschedule {id}{plan_options(plan)}"
+      if starting is some(cut) { command.add(" --starting {date_at(cut, zone)}") }
+      (command, model.reschedule(edit calendar, id, starting, plan))
+    }
     :end => ("end {id} {meeting}", series.end(instant))
     :end_on(day_count) => {
       last = instant + day_count * minutes_per_day
-      ("end {id} {model.date_at(last, series.zone)}", series.end(last))
+      ("end {id} {date_at(last, zone)}", series.end(last))
     }
-    :keep | :drop => decide(edit calendar, id, step)
+    :keep => {
+      held = instant_to_decide(series, step)
+      ("keep {id} {date_at(held, zone)}", model.keep(edit calendar, id, held))
+    }
+    :drop => {
+      held = instant_to_decide(series, step)
+      ("drop {id} {date_at(held, zone)}", series.drop(held))
+    }
   }
 }
 
-// Alters a call, and returns the options that do the same.
-fn alter(edit call: Call, alteration: Alteration, zone: Zone) -> Text {
+// Chooses a held exception, or the series' first day if nothing is held.
+fn instant_to_decide(series: Plain, step: Step) -> Int {
+  held = series.held()
+  if held.is_empty() { series.first } else { held[Int(step.choice) % held.size] }
+}
+
+// Returns what to ask of a call that now begins at `start`.
+fn Alteration.change_from(self, start: Int, zone: Zone) -> Change {
+  Change {
+    on: @days.map(day_count => date_at(start + Int(day_count) * minutes_per_day, zone)),
+    at: @at,
+    minutes: @minutes,
+    title: @title.map(topic => copy topic.name),
+  }
+}
+
+fn Revision.plan(self) -> Plan {
+  Plan {
+    at: @at,
+    minutes: @minutes,
+    title: @title.map(topic => copy topic.name),
+    rule: @rule,
+    carry: @carry and @rule?.unit is some(:week | :month),
+  }
+}
+
+fn change_options(change: Change) -> Text {
   var options = ""
-  if alteration.days is some(day_count) {
-    call.start += Int(day_count) * minutes_per_day
-    options.add(" --on {model.date_at(call.start, zone)}")
-  }
-
-  if alteration.at is some(at) {
-    call.start += at - model.time_at(call.start, zone)
-    options.add(" --at {model.time_text(at)}")
-  }
-
-  if alteration.minutes is some(minutes) {
-    call.minutes = minutes
-    options.add(" --minutes {minutes}")
-  }
-
-  if alteration.title is some(topic) {
-    call.title = topic.name
-    options.add(" --title {topic.name}")
-  }
-
+  if change.on is some(date) { options.add(" --on {date}") }
+  if change.at is some(at) { options.add(" --at {model.time_text(at)}") }
+  if change.minutes is some(minutes) { options.add(" --minutes {minutes}") }
+  if change.title is some(title) { options.add(" --title {title}") }
   options
 }
 
-fn split(edit calendar: List<Plain>, id: Int, cut: Int) -> Bool {
-  edit series = calendar[id - 1]
-  if not (series.instants[0] < cut <= series.instants[series.instants.size - 1]) { return false }
-  later = series.split(cut)
-  calendar.push(later)
-  true
-}
-
-fn reschedule(
-  edit calendar: List<Plain>,
-  id: Int,
-  instant: Int,
-  revision: Revision,
-) -> (Text, Bool) {
-  plan = Plan {
-    at: revision.at,
-    minutes: revision.minutes,
-    title: revision.title.map(topic => copy topic.name),
-    rule: revision.rule,
-    carry: revision.carry and revision.rule?.unit is some(:week | :month),
-  }
-
-  var command = "reschedule {id}"
-  if plan.at is some(at) { command.add(" --at {model.time_text(at)}") }
-  if plan.minutes is some(minutes) { command.add(" --minutes {minutes}") }
-  if plan.title is some(title) { command.add(" --title {title}") }
-  if plan.rule is some(rule) { command.add(" --every '{rule.phrase()}'") }
-  if plan.carry { command.add(" --carry") }
-
-  var next = copy calendar, index = id - 1
-  if revision.starting is some(day_count) {
-    cut = instant + day_count * minutes_per_day
-    command.add(" --starting {model.date_at(cut, next[index].zone)}")
-    if not split(edit next, id, cut) { return (command, false) }
-    index = next.size - 1
-  }
-
-  next[index] = next[index].rescheduled(plan) else return (command, false)
-  calendar = next
-  (command, true)
-}
-
-fn decide(edit calendar: List<Plain>, id: Int, step: Step) -> (Text, Bool) {
-  edit series = calendar[id - 1]
-  verb = if step.action is :keep { "keep" } else { "drop" }
-  held = series.held()
-  if held.is_empty() {
-    return ("{verb} {id} {model.date_at(series.first, series.zone)}", false)
-  }
-
-  instant = held[Int(step.choice) % held.size]
-  command = "{verb} {id} {model.date_at(instant, series.zone)}"
-  match (step.action, series.notes.get(instant)) {
-    (:drop, some(:canceled)) => return (command, false)
-    (:drop, _) => _ = series.notes.swap_remove(instant)
-    (_, some(:changed(Call { start, minutes, title }))) => {
-      single = Plain {
-        zone: series.zone,
-        first: start,
-        last: start,
-        earliest: start,
-        latest: start,
-        minutes,
-        title,
-        instants: [start],
-      }
-
-      series.notes[instant] = :decided
-      calendar.push(single)
-    }
-    else => series.notes[instant] = :decided
-  }
-
-  (command, true)
+fn plan_options(plan: Plan) -> Text {
+  var options = ""
+  if plan.at is some(at) { options.add(" --at {model.time_text(at)}") }
+  if plan.minutes is some(minutes) { options.add(" --minutes {minutes}") }
+  if plan.title is some(title) { options.add(" --title {title}") }
+  if plan.rule is some(rule) { options.add(" --every '{rule.phrase()}'") }
+  if plan.carry { options.add(" --carry") }
+  options
 }
 
 fn expect_same_as(calendar: [Plain]) {

@@ -1,5 +1,7 @@
 // A slow and obvious calendar, written from the spec. It keeps each series as a plain list of
 // instants, gets its dates from the standard library, and calls none of the program's code.
+//
+// An edit that can be refused returns whether it was allowed, and changes nothing if it wasn't.
 import time
 
 pub const minutes_per_day = 1440
@@ -127,7 +129,7 @@ fn Rhythm.has(self, instant: Int, zone: Zone) -> Bool {
   units_since % @interval == 0
 }
 
-// Returns false, and changes nothing, if the rule gives no meetings or would reach past a split.
+// It's refused if the rule gives no meetings or would reach past a split.
 pub fn Plain.follow(edit self, rule: Rule, first: Int? = none, last: Int? = none) -> Bool {
   var next = Plain { ..self, first: first else @first, last: last else @last }
   if next.first < @earliest or next.last > @latest { return false }
@@ -190,18 +192,46 @@ fn Plain.monthly_rhythm(self) -> Rhythm? {
   none
 }
 
-pub fn Plain.split(edit self, cut: Int) -> Plain {
-  var later = Plain { ..self, first: cut, earliest: cut }
-  later.instants.retain(instant => instant >= cut)
-  later.notes.retain((instant, _) => instant >= cut)
-  @last = cut - minutes_per_day
-  @latest = @last
-  @instants.retain(instant => instant < cut)
-  @notes.retain((instant, _) => instant < cut)
-  later
+// `by_date` says that the call was named by its date, and not by its number.
+pub fn Plain.cancel(edit self, instant: Int, by_date: Bool) -> Bool {
+  if by_date and @has_call_moved_to(instant) { return false }
+  @notes[instant] = :canceled
+  true
 }
 
-// Returns false, and changes nothing, if no meeting would be left or the series ends earlier.
+// What `change` is asked for. Whatever is left out stays.
+pub data Change { on: time.Date?, at: Int?, minutes: Int?, title: Text? }
+
+pub fn Plain.change(edit self, instant: Int, by_date: Bool, change: Change) -> Bool {
+  if by_date and @has_call_moved_to(instant) { return false }
+  var call = @call_for(instant) else return false
+  if change.on is some(date) {
+    call.start += (date.day_number() - date_at(call.start, @zone).day_number()) * minutes_per_day
+  }
+
+  if change.at is some(at) { call.start += at - time_at(call.start, @zone) }
+  if change.minutes is some(minutes) { call.minutes = minutes }
+  if change.title is some(title) { call.title = title }
+  @notes[instant] = :changed(call)
+  true
+}
+
+// It's refused unless there's an instant on each side of the cut.
+pub fn split(edit calendar: List<Plain>, id: Int, cut: Int) -> Bool {
+  edit series = calendar[id - 1]
+  if not (series.instants[0] < cut <= series.instants[series.instants.size - 1]) { return false }
+  var later = Plain { ..series, first: cut, earliest: cut }
+  later.instants.retain(instant => instant >= cut)
+  later.notes.retain((instant, _) => instant >= cut)
+  series.last = cut - minutes_per_day
+  series.latest = series.last
+  series.instants.retain(instant => instant < cut)
+  series.notes.retain((instant, _) => instant < cut)
+  calendar.push(later)
+  true
+}
+
+// It's refused if no meeting would be left or the series ends earlier.
 pub fn Plain.end(edit self, last: Int) -> Bool {
   if not (@instants[0] <= last <= @last) { return false }
   @last = last
@@ -216,8 +246,21 @@ pub fn Plain.end(edit self, last: Int) -> Bool {
 // What `reschedule` is asked for. Whatever is left out stays.
 pub data Plan { at: Int?, minutes: Int?, title: Text?, rule: Rule?, carry: Bool }
 
+// With `starting`, the series is split there first, and only the later part is rescheduled.
+pub fn reschedule(edit calendar: List<Plain>, id: Int, starting: Int?, plan: Plan) -> Bool {
+  var next = copy calendar, index = id - 1
+  if starting is some(cut) {
+    if not split(edit next, id, cut) { return false }
+    index = next.size - 1
+  }
+
+  next[index] = next[index].rescheduled(plan) else return false
+  calendar = next
+  true
+}
+
 // Returns none if the rule is refused.
-pub fn Plain.rescheduled(self, plan: Plan) -> Plain? {
+fn Plain.rescheduled(self, plan: Plan) -> Plain? {
   shift = plan.at.map(at => at - time_at(@first, @zone)) else 0
   var next = Plain {
     ..self,
@@ -280,6 +323,34 @@ fn Plain.period_of(self, instant: Int) -> time.Date {
   date_at(start, @zone)
 }
 
+// A held change becomes a series of its own, which can never have another call.
+pub fn keep(edit calendar: List<Plain>, id: Int, instant: Int) -> Bool {
+  edit series = calendar[id - 1]
+  if not series.held().has(instant) { return false }
+  (zone, note) = (series.zone, replace(edit series.notes[instant], :decided))
+  if note is :changed(Call { start, minutes, title }) {
+    calendar.push(Plain {
+      zone,
+      first: start,
+      last: start,
+      earliest: start,
+      latest: start,
+      minutes,
+      title,
+      instants: [start],
+    })
+  }
+
+  true
+}
+
+// Only a held change can be dropped.
+pub fn Plain.drop(edit self, instant: Int) -> Bool {
+  if not @held().has(instant) or @notes[instant] == :canceled { return false }
+  _ = @notes.swap_remove(instant)
+  true
+}
+
 // Returns the day that begins the weeks in which exceptions are carried, if it isn't Monday.
 pub fn Plain.odd_week_start(self) -> Str? {
   if @rhythm?.unit is not some(:week) { return none }
@@ -301,7 +372,7 @@ pub fn Plain.call_for(self, instant: Int) -> Call? {
 }
 
 // Whether another of the series' calls starts on the date of this instant.
-pub fn Plain.has_call_moved_to(self, instant: Int) -> Bool {
+fn Plain.has_call_moved_to(self, instant: Int) -> Bool {
   @instants.any(other => {
     other != instant
       and @call_for(other) is some(call)

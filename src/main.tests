@@ -1,24 +1,37 @@
 // These tests run the real main on a simulated machine.
 import sim
-import time
 import server/scenarios {
   CommandResult, check_all_or_nothing, check_concurrent, read_file, run_command,
 }
-import ./model { Change, Plain, Plan, Rule, Zone, date_at, minutes_per_day }
 
-const in_apia = "--at 09:00 --offset +13:00"
-const save_warning = "the edit may have been saved, so check with show before repeating it"
+pub const in_apia = "--at 09:00 --offset +13:00"
+pub const save_warning = "the edit may have been saved, so check with show before repeating it"
+
+pub fn with_no_calendar(scene: fn()) { scenarios.run(main, autostart: false, scene) }
+
+pub fn with_file(name: Str, contents: [u8], scene: fn()) {
+  scenarios.run(main, autostart: false, files: [(name, contents)], scene)
+}
 
 // Runs a test's commands on a machine whose calendar, `cal`, has eight weekly calls as series 1.
-fn with_calls(scene: fn()) {
-  scenarios.run(main, autostart: false, files: [("notes", "hello")], () => {
+pub fn with_calls(scene: fn()) {
+  with_file("notes", "hello", () => {
     _ = output_of("add Call --from 2027-01-05 {in_apia} --every 'week on Tue' --until 2027-02-28")
     scene()
   })
 }
 
+// The same, once the calls have moved to Wednesdays. A change to the one on 2027-01-12 is held.
+pub fn with_held_change(scene: fn()) {
+  with_calls(() => {
+    _ = output_of("change 1 2 --title Budget")
+    _ = output_of("repattern 1 --every 'week on Wed'", held: 1)
+    scene()
+  })
+}
+
 // Runs a command that has to succeed, and to leave this many exceptions undecided.
-fn output_of(command: Str, held: Int = 0) -> Text {
+pub fn output_of(command: Str, held: Int = 0) -> Text {
   outcome = run_command("cal {command}")
   reminder = "splitter: {held.with_noun("exception")} held for a decision\n"
   expect outcome.stderr == (if held == 0 { "" } else { reminder }) and outcome.exit_code == 0
@@ -26,12 +39,12 @@ fn output_of(command: Str, held: Int = 0) -> Text {
 }
 
 // Lists the meetings without their series and numbers.
-fn meetings_in_utc() -> List<Text> {
+pub fn meetings_in_utc() -> List<Text> {
   output_of("list --offset +00:00").lines().map(line => copy line.cut_last('(').0)
 }
 
 // Checks that a command exits with this code and message, and leaves `cal` as it was.
-fn expect_error(exit_code: u8, command: Str, message: Str, calendar: Str = "cal") {
+pub fn expect_error(exit_code: u8, command: Str, message: Str, calendar: Str = "cal") {
   saved = scenarios.read_file_bytes("cal")
   outcome = run_command("{calendar} {command}")
   expect outcome.exit_code == exit_code and outcome.stdout == ""
@@ -370,7 +383,7 @@ test "restate moves the dates and the exceptions, and no meeting" with scenarios
 }
 
 test "two weekly series that --carry treats differently are shown differently" with scenarios {
-  scenarios.run(main, autostart: false, () => {
+  with_no_calendar(() => {
     mondays = "--from 2027-05-17 --until 2027-06-30 --every 'week on Mon'"
     sundays = "--from 2027-05-16 --until 2027-06-29 --every 'week on Sun'"
     _ = output_of("add Call {mondays} {in_apia}")
@@ -426,7 +439,7 @@ test "an edit that needs a date outside the allowed years is refused" with scena
 
 test "a late part of a series that began in the year 0001 can be restated" with scenarios {
   phrase = each("day", "3 days", "2 weeks on Mon,Tue", "month on day 1", "month on the 1st Mon")
-  scenarios.run(main, autostart: false, () => {
+  with_no_calendar(() => {
     _ = output_of("add A --from 0001-01-01 --until 0003-12-31 --every '{phrase}' {in_apia}")
     _ = output_of("split 1 0003-01-10")
     meetings = meetings_in_utc()
@@ -456,7 +469,7 @@ test "whatever is held can be decided by the date that's printed for it" with sc
   )
   (edit_it, decide_it) = each(("cancel 1 {lost}", "keep"), ("change 1 {lost} --title B", "drop"))
   clock = "--at {each("00:00", "23:59")} --offset {each("-23:59", "+00:00", "+23:59")}"
-  scenarios.run(main, autostart: false, () => {
+  with_no_calendar(() => {
     _ = output_of("add A --from {from} --until {until} --every day {clock}")
     _ = output_of(edit_it)
     _ = output_of("repattern 1 --every day {kept}", held: 1)
@@ -592,7 +605,7 @@ test "a part or a kept meeting can take any time, and has the same days" with sc
 }
 
 test "from June, the call is on Wednesdays at 10:00" with scenarios {
-  scenarios.run(main, autostart: false, () => {
+  with_no_calendar(() => {
     _ = output_of("add Call --from 2027-05-18 --until 2027-06-30 --every 'week on Tue' {in_apia}")
     _ = output_of("cancel 1 2027-06-08")
     _ = output_of("change 1 2027-06-15 --minutes 90")
@@ -806,7 +819,7 @@ test "an ended part of a split can be lengthened as far as the split" with scena
 }
 
 test "individual meetings are ended early, and start up again" with scenarios {
-  scenarios.run(main, autostart: false, () => {
+  with_no_calendar(() => {
     second_tuesdays = "--every 'month on the 2nd Tue' --until 2027-09-30"
     _ = output_of("add Review --from 2027-04-01 {in_apia} {second_tuesdays}")
     _ = output_of("cancel 1 2027-09-14")
@@ -844,7 +857,7 @@ test "individual meetings are ended early, and start up again" with scenarios {
 // Runs a test's commands on a calendar whose series 1 is six individual meetings, in the even
 // months of 2027.
 fn with_reviews(scene: fn()) {
-  scenarios.run(main, autostart: false, () => {
+  with_no_calendar(() => {
     every_other_month = "--every '2 months on the 2nd Tue' --until 2027-12-31"
     _ = output_of("add Review --from 2027-02-01 {in_apia} {every_other_month}")
     expect output_of("restate 1 -11:00").contains("6 individual meetings")
@@ -903,7 +916,7 @@ test "a first occurrence sets the months even if it's canceled or moved" with sc
 
 test "a single meeting keeps its month, and a pattern that leaves no meeting is refused"
     with scenarios {
-  scenarios.run(main, autostart: false, () => {
+  with_no_calendar(() => {
     _ = output_of("add Visit --from 2027-01-20 {in_apia}")
     repattern = "repattern 1 --every '2 months on day 5'"
     expect_error(1, "{repattern} --until 2027-02-28", "no meetings")
@@ -927,7 +940,7 @@ test "--from, or a daily or weekly pattern, starts individual meetings afresh" w
 
 test "a restate can push the first occurrence into another month, and --from chooses the months"
     with scenarios {
-  scenarios.run(main, autostart: false, () => {
+  with_no_calendar(() => {
     every_other_month = "--every '2 months on the 1st Tue' --until 2027-10-31"
     _ = output_of("add Review --from 2027-06-01 {in_apia} {every_other_month}")
     expect output_of("restate 1 -11:00").contains("#1 Mon 2027-05-31")
@@ -945,9 +958,7 @@ const office_calendar: [u8] = embed "golden/office.cal"
 const office_shown: [u8] = embed "golden/office.show.txt"
 const office_listed: [u8] = embed "golden/office.list.txt"
 
-fn with_office_calendar(scene: fn()) {
-  scenarios.run(main, autostart: false, files: [("cal", office_calendar)], scene)
-}
+fn with_office_calendar(scene: fn()) { with_file("cal", office_calendar, scene) }
 
 test "a calendar that was saved earlier has the same series and meetings" with scenarios {
   with_office_calendar(() => {
@@ -991,14 +1002,6 @@ table Edit   | command: Str {
 
 fn Edit.arguments(self) -> Text { "cal {@command}" }
 
-fn with_held_change(scene: fn()) {
-  with_calls(() => {
-    _ = output_of("change 1 2 --title Budget")
-    _ = output_of("repattern 1 --every 'week on Wed'", held: 1)
-    scene()
-  })
-}
-
 test "two commands at once act as if one ran after the other" (first: Edit, second: Edit?)
     with scenarios {
   other = second?.arguments() else "cal list"
@@ -1011,7 +1014,7 @@ test "whatever fails, the calendar is the old one or the new one" with scenarios
 }
 
 test "an add whose folder can't be synced says that it may have been saved" with scenarios {
-  scenarios.run(main, autostart: false, () => {
+  with_no_calendar(() => {
     scenarios.set_disk_fault(:error_after(1))  // The new file is synced first, and then its folder.
     outcome = run_command(
       "cal add Call --from 2027-05-18 --until 2027-06-30 --every 'week on Tue' {in_apia}"
@@ -1106,267 +1109,8 @@ test "an exception that stops fitting is reported even if the output is lost" wi
   })
 }
 
-// A step's numbers are taken modulo the count of whatever they choose from.
-data Step { series: u8 = 0, choice: u8 = 0, by_date: Bool = false, action: Action }
-type Steps = List<Step> where it.size <= 16
-
-type Action =
-  | cancel
-  | change(Alteration)
-  | split
-  | split_on(days_from_meeting: Nudge)
-  | restate(Zone)
-  | repattern(Rule, days_added_before: Nudge?, days_added_after: Nudge?)
-  | reschedule(Revision)
-  | end
-  | end_on(days_from_meeting: Nudge)
-  | keep
-  | drop
-
-type Nudge = Int where -40 <= it <= 40
-type Minute = Int where 0 <= it < minutes_per_day
-type Length = Int where 1 <= it <= 3000
-type Topic = budget | travel
-
-data Alteration {
-  days: i8? = none,
-  at: Minute? = none,
-  minutes: Length? = none,
-  title: Topic? = none,
-} where days is not none or at is not none or minutes is not none or title is not none
-
-// `starting` is in days from the step's meeting. `carry` only counts with a rule that allows it.
-data Revision {
-  starting: Nudge? = none,
-  at: Minute? = none,
-  minutes: Length? = none,
-  title: Topic? = none,
-  rule: Rule? = none,
-  carry: Bool = false,
-} where at is not none or minutes is not none or title is not none or rule is not none
-
-// Takes a step in the model, and returns the command for it and whether the model allowed it.
-fn take_step(edit calendar: List<Plain>, step: Step) -> (Text, Bool) {
-  id = Int(step.series) % calendar.size + 1
-  edit series = calendar[id - 1]
-  zone = series.zone
-  number = Int(step.choice) % series.instants.size + 1
-  instant = series.instants[number - 1]
-  meeting = if step.by_date { "{date_at(instant, zone)}" } else { "{number}" }
-  match step.action {
-    :cancel => ("cancel {id} {meeting}", series.cancel(instant, step.by_date))
-    :change(alteration) => {
-      change = alteration.change_from(series.call_for(instant)?.start else instant, zone)
-      command = "change {id} {meeting}{change_options(change)}"
-      (command, series.change(instant, step.by_date, change))
-    }
-    :split => ("split {id} {meeting}", model.split(edit calendar, id, instant))
-    :split_on(day_count) => {
-      cut = instant + day_count * minutes_per_day
-      ("split {id} {date_at(cut, zone)}", model.split(edit calendar, id, cut))
-    }
-    :restate(other) => {
-      series.restate(other)
-      ("restate {id} {other.text}", true)
-    }
-    :repattern(rule, before, after) => {
-      first = before.map(day_count => series.first - day_count * minutes_per_day)
-      last = after.map(day_count => series.last + day_count * minutes_per_day)
-      var command = "repattern {id} --every '{rule.phrase()}'"
-      if first is some(from) { command.add(" --from {date_at(from, zone)}") }
-      if last is some(until) { command.add(" --until {date_at(until, zone)}") }
-      (command, series.follow(rule, first, last))
-    }
-    :reschedule(revision) => {
-      plan = revision.plan()
-      starting = revision.starting.map(day_count => instant + day_count * minutes_per_day)
-      var command = "reschedule {id}{plan_options(plan)}"
-      if starting is some(cut) { command.add(" --starting {date_at(cut, zone)}") }
-      (command, model.reschedule(edit calendar, id, starting, plan))
-    }
-    :end => ("end {id} {meeting}", series.end(instant))
-    :end_on(day_count) => {
-      last = instant + day_count * minutes_per_day
-      ("end {id} {date_at(last, zone)}", series.end(last))
-    }
-    :keep => {
-      held = instant_to_decide(series, step)
-      ("keep {id} {date_at(held, zone)}", model.keep(edit calendar, id, held))
-    }
-    :drop => {
-      held = instant_to_decide(series, step)
-      ("drop {id} {date_at(held, zone)}", series.drop(held))
-    }
-  }
-}
-
-// Chooses a held exception, or the series' first day if nothing is held.
-fn instant_to_decide(series: Plain, step: Step) -> Int {
-  held = series.held()
-  if held.is_empty() { series.first } else { held[Int(step.choice) % held.size] }
-}
-
-// Returns what to ask of a call that now begins at `start`.
-fn Alteration.change_from(self, start: Int, zone: Zone) -> Change {
-  Change {
-    on: @days.map(day_count => date_at(start + Int(day_count) * minutes_per_day, zone)),
-    at: @at,
-    minutes: @minutes,
-    title: @title.map(topic => copy topic.name),
-  }
-}
-
-fn Revision.plan(self) -> Plan {
-  Plan {
-    at: @at,
-    minutes: @minutes,
-    title: @title.map(topic => copy topic.name),
-    rule: @rule,
-    carry: @carry and @rule?.unit is some(:week | :month),
-  }
-}
-
-fn change_options(change: Change) -> Text {
-  var options = ""
-  if change.on is some(date) { options.add(" --on {date}") }
-  if change.at is some(at) { options.add(" --at {model.time_text(at)}") }
-  if change.minutes is some(minutes) { options.add(" --minutes {minutes}") }
-  if change.title is some(title) { options.add(" --title {title}") }
-  options
-}
-
-fn plan_options(plan: Plan) -> Text {
-  var options = ""
-  if plan.at is some(at) { options.add(" --at {model.time_text(at)}") }
-  if plan.minutes is some(minutes) { options.add(" --minutes {minutes}") }
-  if plan.title is some(title) { options.add(" --title {title}") }
-  if plan.rule is some(rule) { options.add(" --every '{rule.phrase()}'") }
-  if plan.carry { options.add(" --carry") }
-  options
-}
-
-fn expect_same_as(calendar: [Plain]) {
-  held = calendar.sum(series => series.held().size)
-  expect output_of("held", held) == model.held_listing(calendar)
-  expect output_of("list --offset +00:00", held) == model.listing(calendar, :utc)
-
-  // Each series says where the weeks that --carry goes by begin, unless that's on Monday.
-  shown = output_of("show", held)
-  patterns = shown.lines().filter(line => line.contains(" for "))
-  expect patterns.map(line => line.cut_text(", in weeks that begin on ").1)
-    == calendar.map(series => series.odd_week_start())
-}
-
-// Adds a series in Apia, and then takes each step in both the program and the model.
-fn expect_agreement(rule: Rule, steps: [Step]) {
-  first = (time.parse("2027-12-20T23:30:00+13:00") else panic("not a time")).seconds() / 60
-  var calendar: List<Plain> = [Plain { zone: :apia, first, last: first + 193 * minutes_per_day }]
-  expect calendar[0].follow(rule)
-  scenarios.run(main, autostart: false, () => {
-    _ = output_of(
-      "add Call --from 2027-12-20 --until 2028-06-30 --at 23:30 --offset +13:00 --every '{rule.phrase()}'"
-    )
-    for step in steps {
-      (command, is_allowed) = take_step(edit calendar, step)
-      expect run_command("cal {command}").exit_code == if is_allowed { 0 } else { 1 }
-      expect_same_as(calendar)
-    }
-  })
-}
-
-test "any run of edits agrees with a plain list of instants" (rule: Rule, steps: Steps)
-    with scenarios {
-  set_time_limit(120s)
-  expect_agreement(rule, steps)
-}
-
-// Generated runs seldom line up the steps of the tests below, so these try every case.
-test "a new pattern keeps to the same days, weeks or months after a split and a restate"
-    with scenarios {
-  rule = each(Rule.all.filter(other => other.interval > 1))
-  next = each(Rule.all.filter(other => (other.unit, other.interval) == (rule.unit, rule.interval)))
-  expect_agreement(rule, [
-    Step { action: :split_on(each(1, 20)) },
-    Step { series: 1, choice: 1, action: :cancel },
-    Step { series: 1, action: :restate(each(Zone.all)) },
-    Step { series: 1, action: :repattern(next, none, 40) },
-    Step { series: 1, action: :repattern(next, 0, none) },
-  ])
-}
-
-test "monthly meetings that are restated and split take any new pattern" with scenarios {
-  rule = each(Rule.all)
-  action: Action = each(
-    :repattern(rule, none, none),
-    :repattern(rule, 0, none),
-    :reschedule(Revision { rule, carry: true }),
-    :reschedule(Revision { starting: 1, rule }),
-  )
-  expect_agreement(each(Rule.first_tuesdays, Rule.last_mondays), [
-    Step { action: :restate(:pago_pago) },
-    Step { action: :split_on(each(1, 30)) },
-    Step { series: 1, action: :cancel },
-    Step { series: each(0, 1), action },
-  ])
-}
-
-test "each part of a split can reach the split on any clock, and no further" with scenarios {
-  expect_agreement(:tuesdays, [
-    Step { choice: 3, action: :cancel },
-    Step { choice: 4, action: :cancel },
-    Step { action: :split_on(each(22, 28)) },
-    Step { series: 0, action: :restate(each(Zone.all)) },
-    Step { series: 1, action: :restate(each(Zone.all)) },
-    Step { series: 0, action: :repattern(:every_day, none, 1) },
-    Step { series: 1, action: :repattern(:every_day, 1, none) },
-    Step { series: 0, action: :repattern(:every_day, 1, 0) },
-    Step { series: 1, action: :repattern(:every_day, 0, 1) },
-  ])
-}
-
-test "any pattern is ended around its exceptions on any clock, and then lengthened" with scenarios {
-  rule = each(Rule.all)
-  expect_agreement(rule, [
-    Step { choice: 1, action: :cancel },
-    Step { choice: 2, action: :change(Alteration { days: -40 }) },
-    Step { action: :restate(each(Zone.all)) },
-    Step { choice: 1, action: :end_on(each(-1, 0, 1)) },
-    Step { action: :restate(:apia) },
-    Step { action: :repattern(rule, none, 40) },
-  ])
-}
-
-// A restate can put a moved meeting and its day's own on different dates, or on the same one.
-test "a date is refused just when a meeting has been moved to it, on any clock" with scenarios {
-  action: Action = each(:cancel, :change(Alteration { minutes: 90 }))
-  expect_agreement(:every_day, [
-    Step { choice: 2, action: :end },
-    Step { choice: 1, action: :change(Alteration { days: each(0, 1), at: each(0, 1439) }) },
-    Step { action: :restate(each(Zone.all)) },
-    Step { choice: each(0, 1, 2), by_date: true, action },
-  ])
-}
-
-// Each round makes exceptions of the first meetings, so that later rounds find their days taken.
-test "exceptions are carried from any pattern to any other, and back" with scenarios {
-  set_time_limit(120s)
-  (first, second) = (each(Rule.all), each(Rule.all))
-  var steps: List<Step> = [Step { action: :restate(each(Zone.apia, Zone.pago_pago)) }]
-  for round, rule in [second, first, second] {
-    at = 600 + round
-    steps.extend([
-      Step { choice: 1, action: :cancel },
-      Step { choice: u8(2 * round), action: :change(Alteration { minutes: 90 }) },
-      Step { choice: u8(3 - round), action: :change(Alteration { at }) },
-      Step { action: :reschedule(Revision { at, minutes: 45 + round, rule, carry: true }) },
-    ])
-  }
-
-  expect_agreement(first, steps)
-}
-
 test "a moved call is split off, held and kept, and then listed in Pago Pago" with scenarios {
-  scenarios.run(main, autostart: false, () => {
+  with_no_calendar(() => {
     tuesdays = "  every week on Tue at 09:00 +13:00 for 60 min\n"
     whole = "series 1: Call\n{tuesdays}  from Tue 2027-05-18 until Wed 2027-06-30, 7 occurrences\n"
     moved = "Tue 2027-06-15 changed to Thu 2027-06-17 09:00 +13:00, 60 min, Budget"
@@ -1421,7 +1165,7 @@ test "a calendar that was saved earlier is saved again as the same bytes" with s
 
 test "add leaves a file of text as it was" with scenarios {
   text = "Ring Pago Pago on Tuesday.\n"
-  scenarios.run(main, autostart: false, files: [("notes.txt", text)], () => {
+  with_file("notes.txt", text, () => {
     expect run_command("notes.txt add Call --from 2027-05-18 {in_apia}")
       == CommandResult { exit_code: 2, stderr: "splitter: notes.txt: it isn't a calendar\n" }
     expect read_file("notes.txt") == text

@@ -1,11 +1,5 @@
-import ./samples { day }
+import ./samples { pattern_of }
 import ./shifting
-import ./words
-
-fn pattern_of(phrase: Str, from: Str, until: Str) -> Pattern {
-  repeat = words.parse_repeat(phrase) else panic("not a pattern")
-  Pattern.starting(repeat, day(from), day(until)) else panic("no meetings")
-}
 
 // Lists each day of the month that's replaced, with the one that replaces it.
 fn pairs(was: Pattern, now: Pattern) -> List<(Int, Int)> {

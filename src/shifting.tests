@@ -1,10 +1,5 @@
-import ./samples { day }
+import ./samples { day, pattern_of }
 import ./words
-
-fn pattern_of(phrase: Str, until: Str = "2028-12-31") -> Pattern {
-  repeat = words.parse_repeat(phrase) else panic("not a pattern")
-  Pattern.starting(repeat, day("2027-01-01"), day(until)) else panic("no meetings")
-}
 
 fn shifted_text(pattern: Pattern, shift: Shift) -> Text {
   moved = shifted(pattern, shift) else return "none"
@@ -22,14 +17,16 @@ test "a monthly pattern stays monthly where one gives the same dates" {
   expect shifted_text(pattern_of("month on day 15"), -1) == "every month on day 14"
   expect shifted_text(pattern_of("3 months on day 1"), -1) == "every 3 months on the last day"
   expect shifted_text(pattern_of("month on the last day"), 2) == "every month on day 2"
-  expect shifted_text(pattern_of("month on the 2nd Tue", "2027-03-31"), -1)
+  expect shifted_text(pattern_of("month on the 2nd Tue", until: "2027-03-31"), -1)
     == "every month on the 2nd Mon"
-  expect shifted_text(pattern_of("month on day 31", "2027-07-31"), 1) == "every 2 months on day 1"
+  expect shifted_text(pattern_of("month on day 31", until: "2027-07-31"), 1)
+    == "every 2 months on day 1"
 }
 
 test "it keeps its interval, even where a longer one gives the same dates" {
-  expect shifted_text(pattern_of("month on day 30", "2027-03-31"), 1) == "every month on day 31"
-  expect shifted_text(pattern_of("3 months on day 15", "2027-03-31"), -1)
+  expect shifted_text(pattern_of("month on day 30", until: "2027-03-31"), 1)
+    == "every month on day 31"
+  expect shifted_text(pattern_of("3 months on day 15", until: "2027-03-31"), -1)
     == "every 3 months on day 14"
 }
 
@@ -83,5 +80,5 @@ test "one whose rounds are too long for that becomes individual meetings" {
 }
 
 test "a pattern can't shift out of the years that are allowed" {
-  expect shifted_text(pattern_of("day", "9998-12-31"), 1) == "none"
+  expect shifted_text(pattern_of("day", until: "9998-12-31"), 1) == "none"
 }

@@ -2,11 +2,11 @@
 import cli
 import system
 import time
-import unicode
 import ./clock { Offset, TimeOfDay }
 import ./days { Day }
 import ./pattern { Repeat }
-import ./series { Minutes, Title }
+import ./series { Minutes }
+import ./titles { Title }
 import ./words
 
 // Edits a binary calendar of repeating meetings, and keeps each exception on the right day.
@@ -167,16 +167,6 @@ pub fn explained(error: cli.Error, arguments: [Text]) -> cli.Error {
   }
 
   if title.is_blank() { return error }
-  name = first_unacceptable(title) else return error
+  name = titles.first_unacceptable(title) else return error
   cli.invalid("splitter", "{error.name}: can't contain {system.unquoted_line(name)}")
-}
-
-// An argument has a stand-in for each byte that isn't UTF-8, so this names what was really typed.
-fn first_unacceptable(title: Str) -> Text? {
-  (at, _) = try unicode.char_indices(title).first_where(((_, char)) => char.is_unsafe_to_print())
-  typed = system.raw_name_bytes(title[at..])
-  match typed.decode_char(0) {
-    some((char, _)) => "U+{Int(char).hex(4).upper_ascii()}"
-    none => "the byte 0x{typed[0].hex(2).upper_ascii()}, which isn't UTF-8"
-  }
 }

@@ -3,7 +3,8 @@ import bytes { Bytes }
 import crc
 import ./numbering { Numbered }
 import ./schedule { Schedule }
-import ./series { Bounds, Minutes, Series, Title }
+import ./series { Bounds, Minutes, Series }
+import ./titles { Title }
 
 part proofs/calendar_file
 

@@ -8,7 +8,8 @@ import ./report
 import ./rescheduling
 import ./rules
 import ./schedule { Schedule }
-import ./series { Meeting, Refusal, Series, Title }
+import ./series { Meeting, Refusal, Series }
+import ./titles { Title }
 
 // What to print, and how many exceptions in the whole calendar still need a decision.
 pub data Outcome { text: Text, undecided_count: Int }

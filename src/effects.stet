@@ -6,7 +6,8 @@ import ./pairing
 import ./pattern { Pattern }
 import ./rules
 import ./schedule { Schedule }
-import ./series { Bounds, Series, Title, agree_on, differs_only_at, is_handed_on }
+import ./series { Bounds, Series, agree_on, differs_only_at, is_handed_on }
+import ./titles { Title }
 
 pub spec fn is_allowed(command: Command, calendar: [Series]) -> Bool {
   if command is :add(_, options) { return first_pattern(options) is not none }

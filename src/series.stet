@@ -6,8 +6,8 @@ import ./clock { Instant, Offset, TimeOfDay }
 import ./days { Day }
 import ./pattern { Pattern }
 import ./schedule { Schedule }
+import ./titles { Title }
 
-pub type Title = Text where is_title(it), "has to be one line that isn't blank"
 pub type Minutes = Int where it >= 1, "has to be 1 or more"
 
 pub data Meeting { title: Title, start: Instant, minutes: Minutes }
@@ -62,10 +62,6 @@ pub table Refusal  | message: Str {
   ends_too_late    | "that day is after the series' last day"
   not_held         | "no exception for that day is waiting for a decision"
   out_of_range     | "that needs a date outside the years 0001 to 9998"
-}
-
-pub fn is_title(text: Str) -> Bool {
-  not text.is_blank() and not text.char_list().any(char => char.is_unsafe_to_print())
 }
 
 // Returns a changed meeting as it is once the meeting that it stands in for goes from `was` to

@@ -37,6 +37,3 @@ test "a split in a week or a month that doesn't meet keeps the rhythm" {
   later = series.split_off(day("2027-02-01") + each(0..15))
   expect series.schedule.slots() + later.schedule.slots() == slots
 }
-
-expect is_title("Fono ma Tutuila, Sāmoa")
-expect not is_title("") and not is_title("  ") and not is_title("a\nb")

@@ -4,11 +4,12 @@ import ./clock { Instant, Offset }
 import ./days { Day }
 import ./effects
 import ./pattern { Pattern }
+import ./refusals { Refusal }
 import ./report
 import ./rescheduling
 import ./rules
 import ./schedule { Schedule }
-import ./series { Meeting, Refusal, Series }
+import ./series { Meeting, Series }
 import ./titles { Title }
 
 // What to print, and how many exceptions in the whole calendar still need a decision.

@@ -8,8 +8,9 @@ import ./arguments { Arguments, Command }
 import ./calendar_file { Unreadable }
 import ./commands { Outcome }
 import ./effects
+import ./refusals { Refusal }
 import ./rules
-import ./series { Refusal, Series }
+import ./series { Series }
 
 // A save can fail after the new file has taken the old one's place, and its error doesn't say so.
 data UncertainSave { cause: io.Error }

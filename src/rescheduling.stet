@@ -4,8 +4,9 @@ import ./clock { Instant }
 import ./days { Day }
 import ./effects
 import ./pairing
+import ./refusals { Refusal }
 import ./rules
-import ./series { Bounds, Refusal, Series }
+import ./series { Bounds, Series }
 
 // Whatever the options leave out stays as it was.
 pub fn rescheduled(was: Series, options: Reschedule) -> Series {

@@ -1,9 +1,10 @@
 // The binary calendar: a signature, a big-endian CRC-32 of the rest, and then a SavedCalendar.
 import bytes { Bytes }
 import crc
+import ./bounds { Bounds }
 import ./numbering { Numbered }
 import ./schedule { Schedule }
-import ./series { Bounds, Minutes, Series }
+import ./series { Minutes, Series }
 import ./titles { Title }
 
 part proofs/calendar_file

@@ -1,12 +1,13 @@
 // What each command does, and when it's refused. `commands.run` is proved to match.
 import ./arguments { Add, Change, Command, MeetingArgument, Repattern, Reschedule }
+import ./bounds { Bounds }
 import ./clock { Instant }
 import ./days { Day }
 import ./pairing
 import ./pattern { Pattern }
 import ./rules
 import ./schedule { Schedule }
-import ./series { Bounds, Series, agree_on, differs_only_at, is_handed_on }
+import ./series { Series, agree_on, differs_only_at, is_handed_on }
 import ./titles { Title }
 
 pub spec fn is_allowed(command: Command, calendar: [Series]) -> Bool {

@@ -1,12 +1,13 @@
 // Gives a series a new time, length, title or pattern.
 import ./arguments { Reschedule }
+import ./bounds { Bounds }
 import ./clock { Instant }
 import ./days { Day }
 import ./effects
 import ./pairing
 import ./refusals { Refusal }
 import ./rules
-import ./series { Bounds, Series }
+import ./series { Series }
 
 // Whatever the options leave out stays as it was.
 pub fn rescheduled(was: Series, options: Reschedule) -> Series {

@@ -2,6 +2,7 @@
 //
 // In memory, an exception is keyed by its meeting's slot, so no edit can slide it onto another
 // meeting. The file's occurrence numbers are worked out afresh on each save, in numbering.stet.
+import ./bounds { Bounds }
 import ./clock { Instant, Offset, TimeOfDay }
 import ./days { Day }
 import ./pattern { Pattern }
@@ -16,10 +17,6 @@ pub data Meeting { title: Title, start: Instant, minutes: Minutes }
 // `settled` is a held cancellation that someone has decided about, by keeping it or by ending its
 // series. It's no longer reported, but it stays in case its day comes back.
 pub type Exception = canceled | settled | changed(Meeting)
-
-// The stretch of time that a split or a keep has left to a series. Its slots never leave it, or
-// else it could grow over a meeting that's canceled in another part of the original series.
-pub data Bounds { opens: Instant? = none, closes: Instant? = none }
 
 pub type Series {
   pub readonly title: Title,
@@ -59,16 +56,6 @@ pub fn Meeting.following(self, was: Meeting, now: Meeting) -> Meeting {
     start: if @start == was.start { now.start } else { @start },
     minutes: if @minutes == was.minutes { now.minutes } else { @minutes },
   }
-}
-
-pub fn Bounds.has(self, slot: Instant) -> Bool {
-  if @opens is some(opens) and slot < opens { return false }
-  if @closes is some(closes) and slot >= closes { return false }
-  true
-}
-
-pub fn Bounds.covers(self, schedule: Schedule) -> Bool {
-  @has(schedule.slot_on(schedule.pattern.from)) and @has(schedule.slot_on(schedule.pattern.until))
 }
 
 fn is_possible_slot(slot: Instant, schedule: Schedule, bounds: Bounds) -> Bool {
@@ -427,19 +414,6 @@ spec fn shift_between(was: Schedule, now: Schedule) -> Int {
 // Whether the bounds and the exceptions are still Instants after a shift.
 pub spec fn Series.can_shift(self, shift: Int) -> Bool {
   @bounds.can_shift(shift) and every slot, _ in @exceptions { Instant.of(slot + shift) is not none }
-}
-
-pub spec fn Bounds.can_shift(self, shift: Int) -> Bool {
-  (if @opens is some(opens) { Instant.of(opens + shift) is not none })
-    and if @closes is some(closes) { Instant.of(closes + shift) is not none }
-}
-
-pub spec fn Bounds.is_shifted_to(self, other: Bounds, shift: Int) -> Bool {
-  is_shifted(@opens, other.opens, shift) and is_shifted(@closes, other.closes, shift)
-}
-
-spec fn is_shifted(was: Instant?, now: Instant?, shift: Int) -> Bool {
-  if was is some(edge) { now is some(moved) and moved == edge + shift } else { now is none }
 }
 
 // Whether `exception` is the one that a series has at `moment`, handed on to an occurrence whose

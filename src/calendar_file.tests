@@ -21,7 +21,7 @@ test "a calendar reads back" {
 test "the file identifies exceptions by occurrence number" {
   saved = bytes.try_decode<SavedCalendar>(unseal(encode(sample()))) else panic("unreadable")
   expect saved.series[0].exceptions.by_number.keys() == [2, 3]
-  expect saved.series[0].exceptions.held.keys() == [instant("2027-01-06T09:00:00+13:00")]
+  expect saved.series[0].exceptions.by_slot.keys() == [instant("2027-01-06T09:00:00+13:00")]
 }
 
 test "a changed byte or a missing end is noticed" {
@@ -56,7 +56,7 @@ test "a series with no occurrences is refused" {
 test "an exception that's held at another time of day, or beyond a split, is refused" {
   var saved = to_saved(sample()[0])
   slot = instant(each("2027-01-12T09:01:00+13:00", "2026-12-31T09:00:00+13:00"))
-  saved.exceptions.held[slot] = :canceled
+  saved.exceptions.by_slot[slot] = :canceled
   expect decode(seal(bytes.encode(SavedCalendar { series: [saved] }))) fails :invalid
 }
 

@@ -13,16 +13,14 @@ import ./series { Meeting, Series }
 import ./titles { Title }
 
 // What to print, and how many exceptions in the whole calendar still need a decision.
-pub data Outcome { text: Text, undecided_count: Int }
+pub data Outcome { text: Text, held_count: Int }
 
 pub fn run(edit calendar: List<Series>, command: Command) -> Outcome {
   claim succeeds == effects.is_allowed(command, old calendar)
   claim if succeeds { effects.is_carried_out(command, old calendar, calendar) }
   claim if fails or command is :show | :list(_) | :held { identical(calendar, old calendar) }
   claim if succeeds { rules.are_kept(command, old calendar, calendar) }
-  claim if succeeds {
-    (result.undecided_count > 0) == rules.needs_a_decision(calendar)
-  }
+  claim if succeeds { (result.held_count > 0) == rules.needs_a_decision(calendar) }
 
   text = match command {
     :add(title, options) => append(edit calendar, new_series(title, options))
@@ -42,18 +40,18 @@ pub fn run(edit calendar: List<Series>, command: Command) -> Outcome {
       edit_series(edit calendar, id, (edit series) => series.drop(held_slot_for(series, date)))
   }
 
-  Outcome { text, undecided_count: count_undecided(calendar) }
+  Outcome { text, held_count: count_held(calendar) }
 }
 
-fn count_undecided(calendar: [Series]) -> Int {
+fn count_held(calendar: [Series]) -> Int {
   claim (result > 0) == rules.needs_a_decision(calendar)
 
   var count = 0
   for i, series in calendar {
     invariant count >= 0 and (count > 0) == rules.needs_a_decision(calendar[..i])
 
-    undecided = series.undecided()
-    count += undecided.size
+    held = series.held_slots()
+    count += held.size
   }
 
   count

@@ -42,7 +42,7 @@ spec fn is_allowed_on(command: Command, series: Series) -> Bool {
       and any day: Day { day <= last and schedule.pattern.falls_on(day) }
     :keep(_, date) => schedule.held_slot_on(date.day) is some(slot) and series.can_keep(slot)
     :drop(_, date) => schedule.held_slot_on(date.day) is some(slot)
-      and series.is_undecided(slot)
+      and series.is_held(slot)
       and not series.is_canceled(slot)
   }
 }
@@ -179,8 +179,8 @@ pub spec fn is_part(whole: Series, piece: Series, bounds: Bounds) -> Bool {
 spec fn keeps_exception(slot: Instant, was: Series, now: Series) -> Bool {
   is_same = now.exceptions.get(slot) == was.exceptions.get(slot)
     or (now.is_canceled(slot) and was.is_canceled(slot))
-  was_live = was.is_undecided(slot) or (was.exceptions.has(slot) and was.schedule.has(slot))
-  is_same and if was_live { now.schedule.has(slot) or now.is_undecided(slot) }
+  was_live = was.is_held(slot) or (was.exceptions.has(slot) and was.schedule.has(slot))
+  is_same and if was_live { now.schedule.has(slot) or now.is_held(slot) }
 }
 
 // The series is split as by `split`, and only the later part is rescheduled.
@@ -267,8 +267,8 @@ spec fn is_ended(last: Day, was: Series, now: Series) -> Bool {
       } else {
         not now.schedule.has(slot) and match was.exceptions.get(slot) {
           none => not now.exceptions.has(slot)
-          some(:canceled | :settled) => now.is_canceled(slot) and not now.is_undecided(slot)
-          some(change) => now.exceptions.get(slot) == change and now.is_undecided(slot)
+          some(:canceled | :settled) => now.is_canceled(slot) and not now.is_held(slot)
+          some(change) => now.exceptions.get(slot) == change and now.is_held(slot)
         }
       }
     }
@@ -276,7 +276,7 @@ spec fn is_ended(last: Day, was: Series, now: Series) -> Bool {
 
 spec fn is_kept(slot: Instant, was: Series, now: Series, added: Series?) -> Bool {
   now.is_canceled(slot)
-    and not now.is_undecided(slot)
+    and not now.is_held(slot)
     and differs_only_at(slot, was, now)
     and match was.exceptions.get(slot) {
       some(:changed(meeting)) => added is some(single) and single.is_just(meeting)

@@ -75,7 +75,7 @@ fn report_error(exit_code: u8, message: Str) -> u8 {
   io.report(exit_code, "splitter: {system.unquoted_line(message)}")
 }
 
-fn report_undecided(count: Int) {
+fn report_held(count: Int) {
   claim if count > 0 { io.print_error called }
 
   if count > 0 {
@@ -85,8 +85,8 @@ fn report_undecided(count: Int) {
 
 fn main() -> u8 {
   // Whatever else goes wrong, a command that was carried out says what needs a decision.
-  claim after view(_, _) returned done { report_undecided(done.undecided_count) called }
-  claim after update(_, _) returned done { report_undecided(done.undecided_count) called }
+  claim after view(_, _) returned done { report_held(done.held_count) called }
+  claim after update(_, _) returned done { report_held(done.held_count) called }
 
   given = cli.read<Arguments>("splitter", reject_repeats: true) catch e {
     return cli.report(arguments.explained(e, Env.args().map(argument => "{argument}")))
@@ -115,6 +115,6 @@ fn main() -> u8 {
     exit_code = report_error(3, "the command was carried out, but its output is incomplete: {e}")
   }
 
-  report_undecided(outcome.undecided_count)
+  report_held(outcome.held_count)
   exit_code
 }

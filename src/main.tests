@@ -28,7 +28,7 @@ pub fn with_held_change(scene: fn()) {
   })
 }
 
-// Runs a command that has to succeed, and to leave this many exceptions undecided.
+// Runs a command that has to succeed, and to leave this many exceptions held.
 pub fn output_of(command: Str, held: Int = 0) -> Text {
   outcome = run_command("cal {command}")
   reminder = "splitter: {held.with_noun("exception")} held for a decision\n"

@@ -1,11 +1,15 @@
 // Converts between exceptions by slot, which is how they're edited, and exceptions by occurrence
 // number, which is how they're saved and shown.
+import bytes { Bytes }
 import ./clock { Instant }
 import ./schedule { Slots }
 import ./series { Exception }
 
-// An exception whose slot isn't in the schedule has no number, and is *held* by its slot.
-pub data Numbered { by_number: Map<Int, Exception>, held: Map<Instant, Exception> }
+// A held or settled exception has no occurrence, and so no number. It goes by its slot instead.
+pub data Numbered { by_number: Map<Int, Exception>, by_slot: Map<Instant, Exception> }
+
+// Calendars are saved with the field's old name.
+pub Numbered is Bytes { by_slot as "held" }
 
 pub fn number_of(slots: Slots, slot: Instant) -> Int? {
   claim (result is not none) == slots.has(slot)
@@ -22,7 +26,7 @@ pub fn slot_of(slots: Slots, number: Int) -> Instant? {
 pub fn number_exceptions(slots: Slots, exceptions: Map<Instant, Exception>) -> Numbered {
   claim is_sound(result, slots) and records(result, slots, exceptions)
 
-  var numbered = Numbered { by_number: Map(), held: Map() }
+  var numbered = Numbered { by_number: Map(), by_slot: Map() }
   for slot, exception in exceptions {
     invariant every i in 0..slots.size {
       numbered.by_number.get(i + 1)
@@ -30,26 +34,26 @@ pub fn number_exceptions(slots: Slots, exceptions: Map<Instant, Exception>) -> N
     }
 
     invariant every other: Instant {
-      numbered.held.get(other)
+      numbered.by_slot.get(other)
         == if _rest.has(other) or slots.has(other) { none } else { exceptions.get(other) }
     }
 
     match number_of(slots, slot) {
       some(number) => numbered.by_number[number] = exception
-      none => numbered.held[slot] = exception
+      none => numbered.by_slot[slot] = exception
     }
   }
 
   numbered
 }
 
-// Returns none if a number has no meeting, or if a held exception has one.
+// Returns none if a number has no meeting, or if an exception that goes by its slot has one.
 pub fn place_exceptions(slots: Slots, numbered: Numbered) -> Map<Instant, Exception>? {
   claim (result is not none) == is_sound(numbered, slots)
   claim if result is some(exceptions) { records(numbered, slots, exceptions) }
 
-  if numbered.held.any((slot, _) => number_of(slots, slot) is not none) { return none }
-  var exceptions = numbered.held
+  if numbered.by_slot.any((slot, _) => number_of(slots, slot) is not none) { return none }
+  var exceptions = numbered.by_slot
   for number, exception in numbered.by_number {
     invariant every i in 0..slots.size {
       exceptions.get(slots[i])
@@ -64,10 +68,10 @@ pub fn place_exceptions(slots: Slots, numbered: Numbered) -> Map<Instant, Except
 
 pub spec fn is_sound(numbered: Numbered, slots: [Instant]) -> Bool {
   (every number, _ in numbered.by_number { 1 <= number <= slots.size })
-    and (every slot, _ in numbered.held { not slots.has(slot) })
+    and (every slot, _ in numbered.by_slot { not slots.has(slot) })
 }
 
-// Whether the nth slot's exception is number n, and every other exception is held.
+// Whether the nth slot's exception is number n, and every other exception goes by its slot.
 pub spec fn records(
   numbered: Numbered,
   slots: [Instant],
@@ -75,7 +79,7 @@ pub spec fn records(
 ) -> Bool {
   (every i in 0..slots.size { numbered.by_number.get(i + 1) == exceptions.get(slots[i]) })
     and (every slot: Instant {
-      slots.has(slot) or numbered.held.get(slot) == exceptions.get(slot)
+      slots.has(slot) or numbered.by_slot.get(slot) == exceptions.get(slot)
     })
 }
 

@@ -36,14 +36,14 @@ pub fn series_text(id: Int, series: Series) -> Text {
     text.add("\n")
   }
 
-  for slot in series.undecided() { text.add("  held: {held_exception_text(series, slot)}\n") }
+  for slot in series.held_slots() { text.add("  held: {held_exception_text(series, slot)}\n") }
   text
 }
 
 pub fn held_text(calendar: [Series]) -> Text {
   var text = ""
   for index, series in calendar {
-    for slot in series.undecided() {
+    for slot in series.held_slots() {
       text.add("series {index + 1}: {held_exception_text(series, slot)}\n")
     }
   }
@@ -81,7 +81,7 @@ fn week_start_note(pattern: Pattern) -> Text {
 
 fn held_exception_text(series: Series, slot: Instant) -> Text {
   offset = series.schedule.offset
-  exception = series.exceptions.get(slot) else panic("an undecided slot has an exception")
+  exception = series.exceptions.get(slot) else panic("a held slot has an exception")
   "{words.day_text(clock.local_day(slot, offset))} {exception_text(exception, offset)}"
 }
 

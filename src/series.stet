@@ -16,8 +16,14 @@ pub type Minutes = Int where it >= 1, "has to be 1 or more"
 
 pub data Meeting { title: Title, start: Instant, minutes: Minutes }
 
-// `settled` is a held cancellation that someone has decided about, by keeping it or by ending its
-// series. It's no longer reported, but it stays in case its day comes back.
+// An exception *applies* if the schedule has its slot. Otherwise it's *held*, which means that it
+// needs a decision, unless it's `settled`.
+//
+// `settled` cancels a slot that the schedule doesn't have, and needs no decision. It isn't
+// reported, but it stays in case its day comes back. It's what is left on the original day when:
+// - `keep` accepts a held cancellation, or makes a held change a series of its own
+// - `--carry` hands a cancellation to another day
+// - `end` clears away a later cancellation
 pub type Exception = canceled | settled | changed(Meeting)
 
 pub type Series {
@@ -225,7 +231,7 @@ pub fn Series.restate(edit self, offset: Offset) {
   @schedule = @schedule.restated(offset) else fail Refusal.out_of_range
 }
 
-// Replaces the pattern. Each exception stays on its day, and is held while that day has no meeting.
+// Replaces the pattern. Each exception stays on its day, and is held if that day loses its meeting.
 pub fn Series.repattern(edit self, pattern: Pattern) {
   proved require pattern.has_meetings()
   claim succeeds == (old @bounds).covers(Schedule { ..old @schedule, pattern })
@@ -241,7 +247,7 @@ pub fn Series.repattern(edit self, pattern: Pattern) {
 
   // No exception stops applying without being reported.
   claim every slot, _ in old @exceptions {
-    if (old @schedule).has(slot) and not @schedule.has(slot) { @is_undecided(slot) }
+    if (old @schedule).has(slot) and not @schedule.has(slot) { @is_held(slot) }
   }
 
   schedule = Schedule { ..@schedule, pattern }
@@ -272,7 +278,7 @@ pub fn Series.end_on(edit self, day: Day) {
   claim every slot: Instant {
     if was.exceptions.get(slot) is some(:changed(meeting)) {
       @exceptions.get(slot) == :changed(meeting)
-        and (@meeting_for(slot) == meeting or @is_undecided(slot))
+        and (@meeting_for(slot) == meeting or @is_held(slot))
     }
   }
 
@@ -345,24 +351,24 @@ fn Series.is_settled(self, slot: Instant) -> Bool { @exceptions.get(slot) is som
 
 // Whether the slot has an exception that doesn't fit the pattern, and that nobody has decided
 // about.
-pub fn Series.is_undecided(self, slot: Instant) -> Bool {
+pub fn Series.is_held(self, slot: Instant) -> Bool {
   @exceptions.has(slot) and not @schedule.has(slot) and not @is_settled(slot)
 }
 
-pub fn Series.undecided(self) -> List<Instant> {
+pub fn Series.held_slots(self) -> List<Instant> {
   claim every slot: Instant {
     result.has(slot)
       == (@exceptions.get(slot) is some(:canceled | :changed(_)) and not @schedule.has(slot))
   }
 
-  @exceptions.keys().filter(slot => @is_undecided(slot)).sorted()
+  @exceptions.keys().filter(slot => @is_held(slot)).sorted()
 }
 
 // Accepts a held exception. A changed meeting is returned as a series of its own, and its slot
 // here is closed, so that it doesn't take place twice if that day comes back.
 pub fn Series.keep(edit self, slot: Instant) -> Series? {
   claim succeeds == (old self).can_keep(slot)
-  claim if succeeds { (old self).is_undecided(slot) and @is_settled(slot) }
+  claim if succeeds { (old self).is_held(slot) and @is_settled(slot) }
   claim if succeeds and (old self).is_canceled(slot) { result is none }
   claim if succeeds and (old @exceptions).get(slot) is some(:changed(meeting)) {
     result is some(single) and single.is_just(meeting)
@@ -370,7 +376,7 @@ pub fn Series.keep(edit self, slot: Instant) -> Series? {
 
   claim differs_only_at(slot, old self, self)
 
-  if not @is_undecided(slot) { fail Refusal.not_held }
+  if not @is_held(slot) { fail Refusal.not_held }
   single: Series? = if @exceptions.get(slot) is some(:changed(meeting)) {
     single_meeting(meeting, @schedule.offset)
   } else {
@@ -399,11 +405,11 @@ fn single_meeting(meeting: Meeting, offset: Offset) -> Series {
 
 // Forgets a held change.
 pub fn Series.drop(edit self, slot: Instant) {
-  claim succeeds == ((old self).is_undecided(slot) and not (old self).is_canceled(slot))
+  claim succeeds == ((old self).is_held(slot) and not (old self).is_canceled(slot))
   claim if succeeds { not @exceptions.has(slot) }
   claim differs_only_at(slot, old self, self)
 
-  if not @is_undecided(slot) { fail Refusal.not_held }
+  if not @is_held(slot) { fail Refusal.not_held }
   if @is_canceled(slot) { fail Refusal.meeting_canceled }
   _ = @exceptions.swap_remove(slot)
 }

@@ -31,7 +31,7 @@ spec fn count_changes(exceptions: Map<Instant, Exception>) -> Int {
 
 // A held change can only be kept if its own date is in the years that a series can have.
 pub spec fn Series.can_keep(self, slot: Instant) -> Bool {
-  if not @is_undecided(slot) { return false }
+  if not @is_held(slot) { return false }
   some(:changed(meeting)) = @exceptions.get(slot) else return true
   Day.of(clock.local_day(meeting.start, @schedule.offset)) is not none
 }

@@ -19,7 +19,7 @@ pub fn run(edit calendar: List<Series>, command: Command) -> Outcome {
   claim succeeds == effects.is_allowed(command, old calendar)
   claim if succeeds { effects.is_carried_out(command, old calendar, calendar) }
   claim if fails or command is :show | :list(_) | :held { identical(calendar, old calendar) }
-  claim if succeeds { rules.are_kept(command, old calendar, calendar) }
+  claim if succeeds { rules.are_obeyed(command, old calendar, calendar) }
   claim if succeeds { (result.held_count > 0) == rules.needs_a_decision(calendar) }
 
   text = match command {
@@ -72,7 +72,7 @@ fn cancel(edit calendar: List<Series>, id: Int, meeting: MeetingArgument) -> Tex
   spec command = Command.cancel(id, meeting)
   claim succeeds == effects.is_allowed(command, old calendar)
   claim if succeeds { effects.is_carried_out(command, old calendar, calendar) }
-  claim if succeeds { rules.are_kept(command, old calendar, calendar) }
+  claim if succeeds { rules.are_obeyed(command, old calendar, calendar) }
   claim if fails { identical(calendar, old calendar) }
 
   edit_series(edit calendar, id, (edit series) => series.cancel(slot_for(series, meeting)))
@@ -82,7 +82,7 @@ fn change(edit calendar: List<Series>, id: Int, meeting: MeetingArgument, option
   spec command = Command.change(id, meeting, options)
   claim succeeds == effects.is_allowed(command, old calendar)
   claim if succeeds { effects.is_carried_out(command, old calendar, calendar) }
-  claim if succeeds { rules.are_kept(command, old calendar, calendar) }
+  claim if succeeds { rules.are_obeyed(command, old calendar, calendar) }
   claim if fails { identical(calendar, old calendar) }
 
   edit_series(edit calendar, id, (edit series) => {
@@ -123,7 +123,7 @@ fn reschedule(edit calendar: List<Series>, id: Int, options: Reschedule) -> Text
   spec command = Command.reschedule(id, options)
   claim succeeds == effects.is_allowed(command, old calendar)
   claim if succeeds { effects.is_carried_out(command, old calendar, calendar) }
-  claim if succeeds { rules.are_kept(command, old calendar, calendar) }
+  claim if succeeds { rules.are_obeyed(command, old calendar, calendar) }
   claim if fails { identical(calendar, old calendar) }
 
   edit series = calendar[index_of(calendar, id)]
@@ -141,7 +141,7 @@ fn end(edit calendar: List<Series>, id: Int, meeting: MeetingArgument) -> Text {
   spec command = Command.end(id, meeting)
   claim succeeds == effects.is_allowed(command, old calendar)
   claim if succeeds { effects.is_carried_out(command, old calendar, calendar) }
-  claim if succeeds { rules.are_kept(command, old calendar, calendar) }
+  claim if succeeds { rules.are_obeyed(command, old calendar, calendar) }
   claim if fails { identical(calendar, old calendar) }
 
   edit_series(edit calendar, id, (edit series) => series.end_on(day_for(series, meeting)))

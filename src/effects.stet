@@ -134,7 +134,7 @@ spec fn is_edited(command: Command, was: Series, now: Series, added: Series?) ->
       and every slot: Instant { agree_on(slot, was, now) }
     :repattern(_, options) => next_pattern(options, schedule.pattern) is some(pattern)
       and now.schedule == Schedule { ..schedule, pattern }
-      and every slot: Instant { keeps_exception(slot, was, now) }
+      and every slot: Instant { preserves_exception(slot, was, now) }
     :end(_, meeting) => day_named(meeting, schedule) is some(last) and is_ended(last, was, now)
     :keep(_, date) =>
       schedule.held_slot_on(date.day) is some(slot) and is_kept(slot, was, now, added)
@@ -176,7 +176,7 @@ pub spec fn is_part(whole: Series, piece: Series, bounds: Bounds) -> Bool {
 }
 
 // Whether a slot's exception is still there, and needs a decision if it has stopped fitting.
-spec fn keeps_exception(slot: Instant, was: Series, now: Series) -> Bool {
+spec fn preserves_exception(slot: Instant, was: Series, now: Series) -> Bool {
   is_same = now.exceptions.get(slot) == was.exceptions.get(slot)
     or (now.is_canceled(slot) and was.is_canceled(slot))
   was_live = was.is_held(slot) or (was.exceptions.has(slot) and was.schedule.has(slot))

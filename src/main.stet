@@ -67,7 +67,7 @@ spec fn is_saved_after(saved: [u8], before: [Series], command: Command) -> Bool 
   effects.is_allowed(command, before) and any after: List<Series> {
     calendar_file.holds(saved, after)
       and effects.is_carried_out(command, before, after)
-      and rules.are_kept(command, before, after)
+      and rules.are_obeyed(command, before, after)
   }
 }
 

@@ -20,7 +20,8 @@ pub type Repeat =
 
 // Intervals are counted from `anchor`, which is a day that meets, the first day of a week that
 // meets, or any day of a month that meets. It's apart from `from`, so that a pattern can be cut
-// anywhere and keep its rhythm.
+// anywhere and keep its rhythm. A weekly pattern's anchor also fixes the day on which its weeks
+// begin. `--carry` pairs days within those weeks, so it matters even if no week is skipped.
 pub data Pattern { repeat: Repeat, anchor: Day, from: Day, until: Day }
 
 pub fn MonthDay.picks(self, day: Day) -> Bool {

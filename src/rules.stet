@@ -1,10 +1,10 @@
-// The rules of NOTES.md, as they apply to a whole calendar. `commands.run` is proved to keep them.
+// The rules of NOTES.md, as they apply to a whole calendar. `commands.run` is proved to obey them.
 import ./arguments { Command, Reschedule }
 import ./clock { Instant }
 import ./days { Day }
 import ./series { Exception, Meeting, Series }
 
-pub spec fn are_kept(command: Command, before: [Series], after: [Series]) -> Bool {
+pub spec fn are_obeyed(command: Command, before: [Series], after: [Series]) -> Bool {
   if not touches_only(target_of(command), before, after) { return false }
   if command is :split(_, _) | :restate(_, _) {
     if not (have_same_meetings(before, after) and have_same_exceptions(before, after)) {

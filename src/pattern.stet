@@ -183,11 +183,6 @@ pub spec fn Repeat.names(self, day: Day) -> Bool {
   }
 }
 
-// Whether its first or last day is within two days of either end of the years 0001 to 9998.
-pub spec fn Pattern.is_near_the_limits(self) -> Bool {
-  any day in [@from, @until] { Day.of(day - 2) is none or Day.of(day + 2) is none }
-}
-
 // Lists the days before `end` that have a meeting.
 pub spec fn Pattern.days_before(self, end: Int) -> [Day] {
   decreases end - @from

@@ -52,7 +52,6 @@ pub fn Schedule.restated(self, offset: Offset) -> Schedule? {
   }
 
   claim (result is not none) == @is_in_range_at(offset)
-  claim result is not none or @pattern.is_near_the_limits()
 
   minutes = @at + offset - @offset
   pattern = try shifting.shifted(@pattern, minutes.floor_div(clock.minutes_per_day))

@@ -224,7 +224,7 @@ pub fn Series.split_off(edit self, day: Day) -> Series {
 
 // Puts the series on a clock with another offset. Every meeting keeps its instant.
 pub fn Series.restate(edit self, offset: Offset) {
-  claim succeeds or (old @schedule).pattern.is_near_the_limits()
+  claim succeeds == (old @schedule).is_in_range_at(offset)
   claim if succeeds { @schedule.offset == offset }
   claim every slot: Instant { agree_on(slot, old self, self) }
 

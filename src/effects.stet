@@ -99,49 +99,62 @@ spec fn is_new(title: Title, options: Add, series: Series) -> Bool {
     and series.exceptions.is_empty()
 }
 
-// `added` is the series that the command put at the end of the calendar.
+// Each arm says all that its command may alter. `added` is the series that the command put at the
+// end of the calendar.
 spec fn is_edited(command: Command, was: Series, now: Series, added: Series?) -> Bool {
   schedule = was.schedule
-  if command is :reschedule(_, options) {
-    meeting = options.starting else return added is none and is_rescheduled(options, was, now)
-    return day_named(meeting, schedule) is some(day)
-      and added is some(made)
-      and is_rescheduled_from(day, options, was, now, made)
-  }
-
-  if now.title != was.title or now.minutes != was.minutes { return false }
-  if added is not none and command is not (:split(_, _) | :keep(_, _)) { return false }
-  if now.bounds != was.bounds and command is not :split(_, _) { return false }
-  if now.schedule != schedule
-      and command is not (:split(_, _) | :restate(_, _) | :repattern(_, _) | :end(_, _)) {
-    return false
-  }
-
   match command {
-    :add(_, _) | :show | :list(_) | :held | :reschedule(_, _) => false
+    :add(_, _) | :show | :list(_) | :held => false
     :cancel(_, meeting) => slot_named(meeting, schedule) is some(slot)
+      and alters_only_exception_at(slot, was, now)
       and now.is_canceled(slot)
-      and differs_only_at(slot, was, now)
+      and added is none
     :change(_, meeting, options) => slot_named(meeting, schedule) is some(slot)
+      and alters_only_exception_at(slot, was, now)
       and is_changed(slot, options, was, now)
-      and differs_only_at(slot, was, now)
+      and added is none
     :split(_, meeting) => slot_named(meeting, schedule) is some(cut)
       and added is some(later)
       and is_split(cut, was, now, later)
       and is_part(was, now, Bounds { ..was.bounds, closes: cut })
       and is_part(was, later, Bounds { ..was.bounds, opens: cut })
-    :restate(_, argument) => now.schedule.offset == argument.offset
-      and every slot: Instant { agree_on(slot, was, now) }
+    :restate(_, argument) => alters_only_schedule_and_exceptions(was, now)
+      and now.schedule.offset == argument.offset
+      and (every slot: Instant { agree_on(slot, was, now) })
+      and added is none
     :repattern(_, options) => next_pattern(options, schedule.pattern) is some(pattern)
+      and alters_only_schedule_and_exceptions(was, now)
       and now.schedule == Schedule { ..schedule, pattern }
-      and every slot: Instant { preserves_exception(slot, was, now) }
-    :end(_, meeting) => day_named(meeting, schedule) is some(last) and is_ended(last, was, now)
-    :keep(_, date) =>
-      schedule.held_slot_on(date.day) is some(slot) and is_kept(slot, was, now, added)
+      and (every slot: Instant { preserves_exception(slot, was, now) })
+      and added is none
+    :reschedule(_, options) => match options.starting {
+      none => is_rescheduled(options, was, now) and added is none
+      some(meeting) => day_named(meeting, schedule) is some(day)
+        and added is some(later)
+        and is_rescheduled_from(day, options, was, now, later)
+    }
+    :end(_, meeting) => day_named(meeting, schedule) is some(last)
+      and alters_only_schedule_and_exceptions(was, now)
+      and is_ended(last, was, now)
+      and added is none
+    :keep(_, date) => schedule.held_slot_on(date.day) is some(slot)
+      and alters_only_exception_at(slot, was, now)
+      and is_kept(slot, was, now, added)
     :drop(_, date) => schedule.held_slot_on(date.day) is some(slot)
+      and alters_only_exception_at(slot, was, now)
       and not now.exceptions.has(slot)
-      and differs_only_at(slot, was, now)
+      and added is none
   }
+}
+
+spec fn alters_only_schedule_and_exceptions(was: Series, now: Series) -> Bool {
+  now.title == was.title and now.minutes == was.minutes and now.bounds == was.bounds
+}
+
+spec fn alters_only_exception_at(slot: Instant, was: Series, now: Series) -> Bool {
+  alters_only_schedule_and_exceptions(was, now)
+    and now.schedule == was.schedule
+    and differs_only_at(slot, was, now)
 }
 
 // Whatever the options leave out is as it was.
@@ -274,14 +287,12 @@ spec fn is_ended(last: Day, was: Series, now: Series) -> Bool {
     }
 }
 
+// The slot is settled, and a changed meeting has become a series of its own.
 spec fn is_kept(slot: Instant, was: Series, now: Series, added: Series?) -> Bool {
-  now.is_canceled(slot)
-    and not now.is_held(slot)
-    and differs_only_at(slot, was, now)
-    and match was.exceptions.get(slot) {
-      some(:changed(meeting)) => added is some(single) and single.is_just(meeting)
-      else => added is none
-    }
+  now.is_canceled(slot) and not now.is_held(slot) and match was.exceptions.get(slot) {
+    some(:changed(meeting)) => added is some(single) and single.is_just(meeting)
+    else => added is none
+  }
 }
 
 spec fn first_pattern(options: Add) -> Pattern? {

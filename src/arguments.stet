@@ -30,6 +30,8 @@ pub type Command =
   | keep(series: Int, date: HeldDayArgument)
   | drop(series: Int, date: HeldDayArgument)  // forget a held change
 
+pub fn Command.only_reads(self) -> Bool { self is :show | :list(_) | :held }
+
 pub data Add {
   from: DayArgument,       // the first day that may have a meeting
   at: TimeArgument,        // when each meeting starts

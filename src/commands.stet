@@ -18,7 +18,7 @@ pub data Outcome { text: Text, held_count: Int }
 pub fn run(edit calendar: List<Series>, command: Command) -> Outcome {
   claim succeeds == effects.is_allowed(command, old calendar)
   claim if succeeds { effects.is_carried_out(command, old calendar, calendar) }
-  claim if fails or command is :show | :list(_) | :held { identical(calendar, old calendar) }
+  claim if fails or command.only_reads() { identical(calendar, old calendar) }
   claim if succeeds { rules.are_obeyed(command, old calendar, calendar) }
   claim if succeeds { (result.held_count > 0) == rules.needs_a_decision(calendar) }
 

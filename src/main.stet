@@ -20,7 +20,7 @@ claim never uses files except [files.read, update]
 
 // This saves nothing, so it mustn't be given an edit.
 fn view(path: Path, command: Command) -> Outcome {
-  proved require command is :show | :list(_) | :held
+  proved require command.only_reads()
 
   var calendar = calendar_file.decode(io.read(path))
   commands.run(edit calendar, command)
@@ -93,8 +93,7 @@ fn main() -> u8 {
   }
 
   path = given.calendar.path()
-  only_reads = given.command is :show | :list(_) | :held
-  outcome = (if only_reads {
+  outcome = (if given.command.only_reads() {
     view(path, given.command)
   } else {
     update(path, given.command)

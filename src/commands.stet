@@ -1,6 +1,9 @@
 // Carries out a command on a calendar in memory. A series' number is its position, from 1.
-import ./arguments { Add, Change, Command, HeldDayArgument, MeetingArgument, Repattern, Reschedule }
-import ./clock { Instant, Offset }
+import ./arguments {
+  Add, Change, Command, HeldDayArgument, MeetingArgument, OffsetArgument, Repattern, Reschedule,
+}
+import ./bounds { Bounds }
+import ./clock { Instant }
 import ./days { Day }
 import ./effects
 import ./pattern { Pattern }
@@ -29,15 +32,13 @@ pub fn run(edit calendar: List<Series>, command: Command) -> Outcome {
     :cancel(id, meeting) => cancel(edit calendar, id, meeting)
     :change(id, meeting, options) => change(edit calendar, id, meeting, options)
     :split(id, meeting) => split(edit calendar, id, meeting)
-    :restate(id, argument) => restate(edit calendar, id, argument.offset)
-    :repattern(id, options) =>
-      edit_series(edit calendar, id, (edit series) => repattern(edit series, options))
+    :restate(id, argument) => restate(edit calendar, id, argument)
+    :repattern(id, options) => repattern(edit calendar, id, options)
     :reschedule(id, options) => reschedule(edit calendar, id, options)
     :end(id, meeting) => end(edit calendar, id, meeting)
     :held => report.held_text(calendar)
     :keep(id, date) => keep(edit calendar, id, date)
-    :drop(id, date) =>
-      edit_series(edit calendar, id, (edit series) => series.drop(held_slot_for(series, date)))
+    :drop(id, date) => drop(edit calendar, id, date)
   }
 
   Outcome { text, held_count: count_held(calendar) }
@@ -57,101 +58,123 @@ fn count_held(calendar: [Series]) -> Int {
   count
 }
 
-// Edits one series, and describes it as it then is.
-fn edit_series(
-  edit calendar: List<Series>,
-  id: Int,
-  change: fn(edit Series) fails Refusal,
-) -> Text {
-  edit series = calendar[index_of(calendar, id)]
-  change(edit series)
-  report.series_text(id, series)
+// Each edit of a series has a function below, which claims this of its own command. That repeats
+// four of `run`'s claims, but the proof needs it: the search gives up on all the edits at once.
+spec fn is_as_specified(
+  command: Command,
+  succeeded: Bool,
+  before: [Series],
+  after: [Series],
+) -> Bool {
+  succeeded == effects.is_allowed(command, before)
+    and if succeeded {
+      effects.is_carried_out(command, before, after) and rules.are_obeyed(command, before, after)
+    } else {
+      identical(after, before)
+    }
 }
 
 fn cancel(edit calendar: List<Series>, id: Int, meeting: MeetingArgument) -> Text {
-  spec command = Command.cancel(id, meeting)
-  claim succeeds == effects.is_allowed(command, old calendar)
-  claim if succeeds { effects.is_carried_out(command, old calendar, calendar) }
-  claim if succeeds { rules.are_obeyed(command, old calendar, calendar) }
-  claim if fails { identical(calendar, old calendar) }
+  claim is_as_specified(:cancel(id, meeting), succeeds, old calendar, calendar)
 
-  edit_series(edit calendar, id, (edit series) => series.cancel(slot_for(series, meeting)))
+  edit series = calendar[index_of(calendar, id)]
+  series.cancel(slot_for(series, meeting))
+  finish_edit(edit calendar, id)
 }
 
 fn change(edit calendar: List<Series>, id: Int, meeting: MeetingArgument, options: Change) -> Text {
-  spec command = Command.change(id, meeting, options)
-  claim succeeds == effects.is_allowed(command, old calendar)
-  claim if succeeds { effects.is_carried_out(command, old calendar, calendar) }
-  claim if succeeds { rules.are_obeyed(command, old calendar, calendar) }
-  claim if fails { identical(calendar, old calendar) }
+  claim is_as_specified(:change(id, meeting, options), succeeds, old calendar, calendar)
 
-  edit_series(edit calendar, id, (edit series) => {
-    slot = slot_for(series, meeting)
-    series.change(slot, changed_meeting(series, slot, options))
-  })
+  edit series = calendar[index_of(calendar, id)]
+  slot = slot_for(series, meeting)
+  series.change(slot, changed_meeting(series, slot, options))
+  finish_edit(edit calendar, id)
 }
 
 fn split(edit calendar: List<Series>, id: Int, meeting: MeetingArgument) -> Text {
-  claim rules.have_same_meetings(old calendar, calendar)
-  claim rules.have_same_exceptions(old calendar, calendar)
-  claim if succeeds {
-    rules.revives_nothing((old calendar)[id - 1], calendar[(old calendar).size], 0)
-  }
+  claim is_as_specified(:split(id, meeting), succeeds, old calendar, calendar)
 
   edit series = calendar[index_of(calendar, id)]
-  later = series.split_off(day_for(series, meeting))
-  earlier_text = report.series_text(id, series)
-  earlier_text + append(edit calendar, later)
+  spec was = series
+  day = day_for(series, meeting)
+  later = series.split_off(day)
+  spec cut = was.schedule.slot_on(day)
+  prove effects.is_split(cut, was, series, later)
+  prove effects.is_part(was, series, Bounds { ..was.bounds, closes: cut })
+  prove effects.is_part(was, later, Bounds { ..was.bounds, opens: cut })
+  prove rules.revives_nothing(was, series, 0)
+  prove rules.revives_nothing(was, later, 0)
+  prove rules.takes_only_what_is_given_up(was, series, later, 0)
+  text = finish_edit(edit calendar, id, later)
+
+  prove rules.have_same_meetings(old calendar, calendar)
+  prove rules.have_same_exceptions(old calendar, calendar)
+  prove effects.is_carried_out(:split(id, meeting), old calendar, calendar)
+  prove rules.are_obeyed(:split(id, meeting), old calendar, calendar)
+  text
 }
 
-fn restate(edit calendar: List<Series>, id: Int, offset: Offset) -> Text {
-  claim rules.have_same_meetings(old calendar, calendar)
-  claim rules.have_same_exceptions(old calendar, calendar)
+fn restate(edit calendar: List<Series>, id: Int, argument: OffsetArgument) -> Text {
+  claim is_as_specified(:restate(id, argument), succeeds, old calendar, calendar)
 
-  edit_series(edit calendar, id, (edit series) => series.restate(offset))
+  edit series = calendar[index_of(calendar, id)]
+  series.restate(argument.offset)
+  finish_edit(edit calendar, id)
 }
 
-fn repattern(edit series: Series, options: Repattern) {
-  current = series.schedule.pattern
-  until = options.until?.day else current.until
-  pattern =
-    current.changed(options.every.repeat, options.from?.day, until) else fail Refusal.no_meetings
-  series.repattern(pattern)
+fn repattern(edit calendar: List<Series>, id: Int, options: Repattern) -> Text {
+  claim is_as_specified(:repattern(id, options), succeeds, old calendar, calendar)
+
+  edit series = calendar[index_of(calendar, id)]
+  series.repattern(changed_pattern(series.schedule.pattern, options))
+  finish_edit(edit calendar, id)
 }
 
 fn reschedule(edit calendar: List<Series>, id: Int, options: Reschedule) -> Text {
-  spec command = Command.reschedule(id, options)
-  claim succeeds == effects.is_allowed(command, old calendar)
-  claim if succeeds { effects.is_carried_out(command, old calendar, calendar) }
-  claim if succeeds { rules.are_obeyed(command, old calendar, calendar) }
-  claim if fails { identical(calendar, old calendar) }
+  claim is_as_specified(:reschedule(id, options), succeeds, old calendar, calendar)
 
   edit series = calendar[index_of(calendar, id)]
   meeting = options.starting else {
     series = rescheduling.rescheduled(series, options)
-    return report.series_text(id, series)
+    return finish_edit(edit calendar, id)
   }
 
   later = rescheduling.split_and_reschedule(edit series, day_for(series, meeting), options)
-  earlier_text = report.series_text(id, series)
-  earlier_text + append(edit calendar, later)
+  finish_edit(edit calendar, id, later)
 }
 
 fn end(edit calendar: List<Series>, id: Int, meeting: MeetingArgument) -> Text {
-  spec command = Command.end(id, meeting)
-  claim succeeds == effects.is_allowed(command, old calendar)
-  claim if succeeds { effects.is_carried_out(command, old calendar, calendar) }
-  claim if succeeds { rules.are_obeyed(command, old calendar, calendar) }
-  claim if fails { identical(calendar, old calendar) }
+  claim is_as_specified(:end(id, meeting), succeeds, old calendar, calendar)
 
-  edit_series(edit calendar, id, (edit series) => series.end_on(day_for(series, meeting)))
+  edit series = calendar[index_of(calendar, id)]
+  spec was = series
+  last = day_for(series, meeting)
+  series.end_on(last)
+  prove effects.is_ended(last, was, series)
+  finish_edit(edit calendar, id)
 }
 
 fn keep(edit calendar: List<Series>, id: Int, date: HeldDayArgument) -> Text {
+  claim is_as_specified(:keep(id, date), succeeds, old calendar, calendar)
+
   edit series = calendar[index_of(calendar, id)]
-  kept = series.keep(held_slot_for(series, date))
-  var text = report.series_text(id, series)
-  if kept is some(single) { text.add(append(edit calendar, single)) }
+  single = series.keep(held_slot_for(series, date))
+  finish_edit(edit calendar, id, single)
+}
+
+fn drop(edit calendar: List<Series>, id: Int, date: HeldDayArgument) -> Text {
+  claim is_as_specified(:drop(id, date), succeeds, old calendar, calendar)
+
+  edit series = calendar[index_of(calendar, id)]
+  series.drop(held_slot_for(series, date))
+  finish_edit(edit calendar, id)
+}
+
+// Appends the series that an edit has made, if there is one. Describes the edited series, and then
+// the new one.
+fn finish_edit(edit calendar: List<Series>, id: Int, take made: Series? = none) -> Text {
+  var text = report.series_text(id, calendar[id - 1])
+  if take made is some(series) { text.add(append(edit calendar, series)) }
   text
 }
 
@@ -176,6 +199,9 @@ fn new_series(title: Title, options: Add) -> Series {
 }
 
 fn day_for(series: Series, meeting: MeetingArgument) -> Day {
+  claim succeeds == (effects.day_named(meeting, series.schedule) is not none)
+  claim if succeeds { effects.day_named(meeting, series.schedule) == result }
+
   match meeting {
     :number(number) if number < 1 => fail Refusal.no_such_meeting
     :number(number) =>
@@ -193,6 +219,11 @@ fn slot_for(series: Series, meeting: MeetingArgument) -> Instant {
 
 fn held_slot_for(series: Series, date: HeldDayArgument) -> Instant {
   series.schedule.held_slot_on(date.day) else fail Refusal.not_held
+}
+
+fn changed_pattern(current: Pattern, options: Repattern) -> Pattern {
+  until = options.until?.day else current.until
+  current.changed(options.every.repeat, options.from?.day, until) else fail Refusal.no_meetings
 }
 
 // Whatever the options leave out stays as it is now, including earlier changes.

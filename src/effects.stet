@@ -270,7 +270,7 @@ pub spec fn is_left_on_its_day(slot: Instant, was: Series, now: Series) -> Bool 
 
 // Up to the last day, nothing changes. After it there's no occurrence, each cancellation has been
 // decided about, and each change needs a decision.
-spec fn is_ended(last: Day, was: Series, now: Series) -> Bool {
+pub spec fn is_ended(last: Day, was: Series, now: Series) -> Bool {
   opaque
   pattern = was.schedule.pattern
   now.schedule == Schedule { ..was.schedule, pattern: pattern.between(pattern.from, last) }
@@ -312,7 +312,7 @@ spec fn rescheduled_pattern(options: Reschedule, current: Pattern) -> Pattern? {
   next_pattern(Repattern { every, from: none, until: none }, current)
 }
 
-spec fn day_named(meeting: MeetingArgument, schedule: Schedule) -> Day? {
+pub spec fn day_named(meeting: MeetingArgument, schedule: Schedule) -> Day? {
   match meeting {
     :number(number) => if number >= 1 { schedule.pattern.days().get(number - 1) } else { none }
     :day(day) => day
